@@ -1,0 +1,45 @@
+// What a seller wants to send. A box forgets the order in which its sides were given, so nothing
+// that's worked out from it can depend on that order.
+import ./units { Inches, Side, Weight }
+
+pub table Zone | label: Str {
+  local        | "Same city"
+  nearby       | "Nearby states"
+  midway       | "Halfway across"
+  far          | "Coast to coast"
+  remote       | "Islands and outposts"
+}
+
+pub fn Zone.number(self) -> Int { Int(self) + 1 }
+
+pub data Parcel { box: Carton, weight: Weight, zone: Zone }
+
+pub data Carton { length: Side, width: Side, height: Side } where length >= width >= height
+
+pub type Edge = length | width | height
+
+pub fn Carton.new(a: Side, b: Side, c: Side) -> Carton {
+  claim is_permutation([result.length, result.width, result.height], [a, b, c])
+
+  Carton {
+    length: max(max(a, b), c),
+    width: max(min(a, b), min(max(a, b), c)),
+    height: min(min(a, b), c),
+  }
+}
+
+pub proof fn order_of_sides_is_forgotten(a: Side, b: Side, c: Side) {
+  claim Carton(a, c, b) == Carton(a, b, c)
+  claim Carton(b, a, c) == Carton(a, b, c)
+  claim Carton(b, c, a) == Carton(a, b, c)
+  claim Carton(c, a, b) == Carton(a, b, c)
+  claim Carton(c, b, a) == Carton(a, b, c)
+}
+
+pub fn Carton.side(self, edge: Edge) -> Side {
+  match edge {
+    :length => @length
+    :width => @width
+    :height => @height
+  }
+}

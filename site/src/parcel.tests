@@ -1,0 +1,4 @@
+expect Carton(8, 22.2, 14) == Carton { length: 22.2, width: 14, height: 8 }
+expect Carton(5, 9, 5) == Carton { length: 9, width: 5, height: 5 }
+expect Edge.all.map(edge => Carton(2, 3, 1).side(edge)) == [3, 2, 1]
+expect Zone.all.map(zone => zone.number()) == [1, 2, 3, 4, 5]
