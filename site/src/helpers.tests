@@ -1,0 +1,14 @@
+// What several of the tests share.
+import ./carriers { Carrier }
+import ./parcel { Carton, Parcel, Zone }
+import ./units { Side, Weight }
+
+pub const magpie = Carrier.magpie.standard_card()
+pub const jackrabbit = Carrier.jackrabbit.standard_card()
+pub const tortoise = Carrier.tortoise.standard_card()
+
+pub fn sized(a: Side, b: Side, c: Side, weight: Weight = 1, zone: Zone = :midway) -> Parcel {
+  Parcel { box: Carton(a, b, c), weight, zone }
+}
+
+pub const lamp = sized(22.2, 14, 8, weight: 4.2)

@@ -1,0 +1,86 @@
+// How a carrier sees a parcel: its rounded sides, its girth, its billable weight, and which limits
+// it's over.
+import ./parcel { Carton, Parcel }
+import ./rate_card { GirthStyle, RateCard, SideStep }
+import ./rounding { steps_up }
+import ./units { Inches, Pounds, Side }
+
+pub type Limit = length | girth | weight
+
+pub data Measured { box: Carton, girth: Inches, size_weight: Pounds, billable: Pounds }
+
+pub fn measure(card: RateCard, parcel: Parcel) -> Measured {
+  spec step = card.weight_step.size.units
+  spec billed = result.billable.units
+
+  // The billable weight is the first step that covers both the actual weight and the size.
+  claim billed % step == 0
+  claim covers(billed, parcel.weight, result.box, card.divisor)
+  claim not covers(billed - step, parcel.weight, result.box, card.divisor)
+
+  box = rounded_box(parcel.box, card.side_step)
+
+  // Every weight step is a whole number of hundredths, so rounding up here can't change the next.
+  size_weight = Pounds.units(steps_up(volume(box), card.divisor * 10_000))
+  greater = max(size_weight, parcel.weight)
+  billable = card.weight_step.size * steps_up(greater.units, card.weight_step.size.units)
+  Measured { box, girth: girth(box, card.girth_style), size_weight, billable }
+}
+
+spec fn covers(hundredths: Int, weight: Pounds, box: Carton, divisor: Int) -> Bool {
+  hundredths >= weight.units
+    and hundredths * divisor * 10_000 >= box.length.units * box.width.units * box.height.units
+}
+
+fn rounded_box(box: Carton, step: SideStep) -> Carton {
+  Carton {
+    length: rounded_side(box.length, step),
+    width: rounded_side(box.width, step),
+    height: rounded_side(box.height, step),
+  }
+}
+
+fn rounded_side(side: Side, step: SideStep) -> Side {
+  claim side <= result < side + step.size and result.units % step.size.units == 0
+
+  step.size * steps_up(side.units, step.size.units)
+}
+
+// In millionths of a cubic inch, which is exact.
+pub fn volume(box: Carton) -> Int { box.length.units * box.width.units * box.height.units }
+
+fn girth(box: Carton, style: GirthStyle) -> Inches {
+  around = (box.width + box.height) * 2
+  match style {
+    :around => around
+    :with_length => around + box.length
+  }
+}
+
+pub fn is_over(card: RateCard, parcel: Parcel, limit: Limit) -> Bool {
+  box = rounded_box(parcel.box, card.side_step)
+  match limit {
+    :length => box.length > card.length.limit
+    :girth => girth(box, card.girth_style) > card.girth.limit
+    :weight => parcel.weight > card.max_weight
+  }
+}
+
+pub fn accepts(card: RateCard, parcel: Parcel) -> Bool {
+  // Rounding never lets through a parcel that's really too large.
+  claim if result { really_fits(card, parcel) }
+  claim if card.side_step is :exact { result == really_fits(card, parcel) }
+
+  not (is_over(card, parcel, :length)
+    or is_over(card, parcel, :girth)
+    or is_over(card, parcel, :weight))
+}
+
+// The limits, said of the parcel as it was typed, and without the code that applies them.
+pub spec fn really_fits(card: RateCard, parcel: Parcel) -> Bool {
+  box = parcel.box
+  added = if card.girth_style is :with_length { box.length.units } else { 0 }
+  parcel.weight <= card.max_weight
+    and box.length <= card.length.limit
+    and added + 2 * box.width.units + 2 * box.height.units <= card.girth.limit.units
+}
