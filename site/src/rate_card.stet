@@ -4,7 +4,7 @@ import ./parcel { Zone }
 import ./units { Inches, Percent, Pounds, Side, Usd, Weight }
 
 pub type Rate = Usd where 0 <= it <= 999, "Use $0 to $999."
-pub type Divisor = Int where 1 <= it <= 9999, "Use a whole number from 1 to 9999."
+pub type Divisor = Int where 50 <= it <= 9999, "Use a whole number from 50 to 9999."
 pub type FuelRate = Percent where 0 <= it <= 100, "Use 0 to 100 percent."
 
 pub data RateCard {
