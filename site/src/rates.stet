@@ -1,0 +1,59 @@
+// The rate cards that are in force, and which of them is cheapest for a parcel.
+import ./carriers { Carrier }
+import ./measuring { accepts, really_fits }
+import ./parcel { Parcel }
+import ./pricing { price }
+import ./rate_card { RateCard }
+import ./units { Usd }
+
+pub data Rates { edited: Map<Carrier, RateCard> = Map() }
+
+pub fn Rates.card(self, carrier: Carrier) -> RateCard {
+  @edited.get(carrier) else carrier.standard_card()
+}
+
+pub fn Rates.cards(self) -> List<RateCard> { Carrier.all.map(carrier => @card(carrier)) }
+
+// What the seller pays, or none if no carrier takes the parcel.
+pub fn Rates.bill(self, parcel: Parcel) -> Usd? {
+  claim every carrier: Carrier { not is_lower(price(@card(carrier), parcel), result) }
+  claim result is none or any carrier: Carrier { price(@card(carrier), parcel) == result }
+
+  cards = @cards()
+  prove every carrier: Carrier { identical(cards[Int(carrier)], @card(carrier)) }
+  lowest_price(cards, parcel)
+}
+
+// Every carrier that has the lowest price, since there may be a tie.
+pub fn Rates.cheapest(self, parcel: Parcel) -> List<Carrier> {
+  claim every named in result {
+    accepts(@card(named), parcel) and really_fits(@card(named), parcel)
+  }
+
+  claim every carrier: Carrier {
+    offered = price(@card(carrier), parcel)
+    result.has(carrier) == (offered is not none and offered == @bill(parcel))
+  }
+
+  lowest = @bill(parcel) else return []
+  Carrier.all.filter(carrier => price(@card(carrier), parcel) == lowest)
+}
+
+pub fn lowest_price(cards: [RateCard], parcel: Parcel) -> Usd? {
+  claim every card in cards { not is_lower(price(card, parcel), result) }
+  claim result is none or any card in cards { price(card, parcel) == result }
+
+  var lowest: Usd? = none
+  for card in cards {
+    offered = price(card, parcel)
+    if is_lower(offered, lowest) { lowest = offered }
+  }
+
+  lowest
+}
+
+// Compares two prices, where none is a refusal. Any price is lower than a refusal.
+pub fn is_lower(offered: Usd?, than: Usd?) -> Bool {
+  amount = offered else return false
+  amount < (than else return true)
+}
