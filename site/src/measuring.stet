@@ -32,7 +32,7 @@ spec fn covers(hundredths: Int, weight: Pounds, box: Carton, divisor: Int) -> Bo
     and hundredths * divisor * 10_000 >= box.length.units * box.width.units * box.height.units
 }
 
-fn rounded_box(box: Carton, step: SideStep) -> Carton {
+pub fn rounded_box(box: Carton, step: SideStep) -> Carton {
   Carton {
     length: rounded_side(box.length, step),
     width: rounded_side(box.width, step),

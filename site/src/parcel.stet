@@ -43,3 +43,20 @@ pub fn Carton.side(self, edge: Edge) -> Side {
     :height => @height
   }
 }
+
+// A side that's cut down may no longer be the longest, so the sides are sorted again.
+pub fn Carton.trimmed(self, edge: Edge, cut: Inches) -> Carton {
+  require 0 <= cut < @side(edge)
+
+  match edge {
+    :length => Carton(@length - cut, @width, @height)
+    :width => Carton(@length, @width - cut, @height)
+    :height => Carton(@length, @width, @height - cut)
+  }
+}
+
+pub fn Parcel.trimmed(self, edge: Edge, cut: Inches) -> Parcel {
+  require 0 <= cut < @box.side(edge)
+
+  Parcel { ..self, box: @box.trimmed(edge, cut) }
+}

@@ -34,6 +34,7 @@ pub fn quote(card: RateCard, parcel: Parcel) -> Quote? {
 
 // A quote's total, without the work of listing its charges.
 pub fn price(card: RateCard, parcel: Parcel) -> Usd? {
+  claim never panics
   claim (result is none) == not accepts(card, parcel)
   claim if result is some(total) {
     total.units == stated_cents(card, parcel.zone, measure(card, parcel))
