@@ -1,0 +1,103 @@
+// Finds how little can be cut from one side of a box to make it cheaper.
+import ./parcel { Edge, Parcel }
+import ./rate_card { RateCard }
+import ./rates { is_lower, lowest_price }
+import ./shrinking { deeper_cut_never_costs_more }
+import ./units { Inches, Usd }
+
+// How far past the smallest trim the page looks for better ones.
+pub const look_ahead: Inches = 3
+
+// `price` is the lowest price once the cut has been made.
+pub data Trim { edge: Edge, cut: Inches, price: Usd }
+
+// The smallest trim, and then each deeper one nearby that beats all of those before it.
+pub fn price_drops(cards: [RateCard], parcel: Parcel) -> List<Trim> {
+  claim result.first() == smallest_trim(cards, parcel, lowest_price(cards, parcel))
+
+  first = smallest_trim(cards, parcel, lowest_price(cards, parcel)) else return []
+  var drops: List<Trim> = [first], to_beat = first.price
+  while smallest_trim(cards, parcel, to_beat) is some(next) and next.cut <= first.cut + look_ahead {
+    invariant drops.first() == first
+
+    drops.push(next)
+    to_beat = next.price
+  }
+
+  drops
+}
+
+// The smallest cut to any one side that gets a price below `to_beat`. If that's none, any price
+// will do. Of two equal cuts, it takes the one that saves more.
+pub fn smallest_trim(cards: [RateCard], parcel: Parcel, to_beat: Usd?) -> Trim? {
+  claim if result is some(trim) { keeps_its_promise(trim, cards, parcel, to_beat) }
+  claim every edge: Edge { none_is_smaller(result, cards, parcel, edge, to_beat) }
+
+  by_length = trim_edge(cards, parcel, :length, to_beat)
+  by_width = trim_edge(cards, parcel, :width, to_beat)
+  by_height = trim_edge(cards, parcel, :height, to_beat)
+  better(better(by_length, by_width), by_height)
+}
+
+// The trim leaves a box, whose price really is the lower one that it gives.
+spec fn keeps_its_promise(trim: Trim, cards: [RateCard], parcel: Parcel, to_beat: Usd?) -> Bool {
+  0 < trim.cut < parcel.box.side(trim.edge)
+    and lowest_price(cards, parcel.trimmed(trim.edge, trim.cut)) == trim.price
+    and is_lower(trim.price, to_beat)
+}
+
+// If any cut to this edge would help, then a trim was found, and it's no larger.
+spec fn none_is_smaller(
+  found: Trim?,
+  cards: [RateCard],
+  parcel: Parcel,
+  edge: Edge,
+  to_beat: Usd?,
+) -> Bool {
+  every cut: Inches {
+    if 0 < cut < parcel.box.side(edge)
+        and is_lower(lowest_price(cards, parcel.trimmed(edge, cut)), to_beat) {
+      found is some(trim) and trim.cut <= cut
+    }
+  }
+}
+
+fn better(first: Trim?, second: Trim?) -> Trim? {
+  a = first else return second
+  b = second else return first
+  if b.cut < a.cut or (b.cut == a.cut and b.price < a.price) { b } else { a }
+}
+
+// Halves the gap between a cut that's too small and one that's enough.
+fn trim_edge(cards: [RateCard], parcel: Parcel, edge: Edge, to_beat: Usd?) -> Trim? {
+  claim if result is some(trim) { keeps_its_promise(trim, cards, parcel, to_beat) }
+  claim none_is_smaller(result, cards, parcel, edge, to_beat)
+
+  side = parcel.box.side(edge)
+  var too_small: Inches = 0, enough: Inches = side, found: Trim? = none
+  while enough - too_small > 0.01 {
+    invariant 0 <= too_small < enough <= side
+    invariant too_small == 0
+      or not is_lower(lowest_price(cards, parcel.trimmed(edge, too_small)), to_beat)
+    invariant enough == (found?.cut else side)
+    invariant if found is some(trim) { keeps_its_promise(trim, cards, parcel, to_beat) }
+
+    cut = Inches.units((too_small + enough).units / 2)
+    if lowest_price(cards, parcel.trimmed(edge, cut)) is some(price) and is_lower(price, to_beat) {
+      enough = cut
+      found = Trim { edge, cut, price }
+    } else {
+      too_small = cut
+    }
+  }
+
+  prove every cut: Inches {
+    if 0 < cut <= too_small {
+      not is_lower(lowest_price(cards, parcel.trimmed(edge, cut)), to_beat)
+    }
+  } by {
+    deeper_cut_never_costs_more(cards, parcel, edge, cut, too_small)
+  }
+
+  found
+}
