@@ -1,0 +1,35 @@
+import ./helpers { lamp }
+
+const typed = Entry { a: "8", b: "22.2", c: "14", weight: "4.2" }
+
+expect typed.parcel() == lamp
+
+test "numbers are read as people type them" {
+  expect read_side(" 12 ") == 12 and read_side("12.") == 12
+  expect read_side(".5") == 0.5 and read_side("12,25") == 12.25
+  expect read_side("0.01") == 0.01 and read_weight("999") == 999
+}
+
+test "a mistake in any field is named, and gives no parcel" (field: Field) {
+  mistakes: List<(Text, Problem)> = [
+    ("", :blank), ("  ", :blank), (".", :unreadable), ("ten", :unreadable), ("1.125", :unreadable),
+    ("1,000", :unreadable), ("1.2.3", :unreadable), ("0", :out_of_range), ("-4", :out_of_range),
+    ("999.01", :out_of_range),
+  ]
+
+  expect typed.problem(field) is none
+  for (text, problem) in mistakes {
+    expect typed.with_text(field, text).problem(field) == problem
+    expect typed.with_text(field, text).parcel() is none
+  }
+}
+
+test "a trim changes the field that holds that side" {
+  expect typed.trimmed(:length, 0.2) == Entry { ..typed, b: "22" }
+  expect typed.trimmed(:height, 0.04) == Entry { ..typed, a: "7.96" }
+}
+
+test "a trim changes only one of two equal sides" {
+  square = Entry { ..typed, a: "14" }
+  expect square.trimmed(:height, 1) == Entry { ..square, a: "13" }
+}
