@@ -1,4 +1,5 @@
 // What several of the tests share.
+import test_tabs { BrowserTab }
 import ./carriers { Carrier }
 import ./parcel { Carton, Parcel, Zone }
 import ./units { Side, Weight }
@@ -12,3 +13,10 @@ pub fn sized(a: Side, b: Side, c: Side, weight: Weight = 1, zone: Zone = :midway
 }
 
 pub const lamp = sized(22.2, 14, 8, weight: 4.2)
+
+pub fn type_parcel(tab: BrowserTab, a: Str, b: Str, c: Str, weight: Str) {
+  tab.type("Side A", a)
+  tab.type("Side B", b)
+  tab.type("Side C", c)
+  tab.type("Weight", weight)
+}

@@ -1,0 +1,19 @@
+// The page's state: what's been typed, and the rate cards that it's priced by.
+import ./entry { Entry }
+import ./rates { Rates }
+import ./samples { Sample }
+
+pub var entry = Sample.lamp.entry()
+
+// The latest entry that made sense. It stays on the page, faded, while a field is being retyped,
+// so that the layout doesn't jump at every key.
+pub var parcel = Sample.lamp.entry().parcel() else panic("a sample is a valid entry")
+
+pub live is_complete = @entry.parcel() is not none
+
+pub live rates = Rates {}
+
+pub fn enter(typed: Entry) {
+  @entry = typed
+  if typed.parcel() is some(valid) { @parcel = valid }
+}

@@ -1,0 +1,70 @@
+// The fields that describe a parcel, laid out as a shipping label.
+import ./desk
+import ./entry { Entry, Field, side_fields }
+import ./parcel { Zone }
+import ./samples { Sample }
+
+pub view ParcelForm() {
+  <section class="shipping-label" aria-label="Your parcel">
+    <h2>"Your parcel"</h2>
+    <div class="part">
+      <div class="sides">
+        for field in side_fields { <NumberField field={field}/> }
+      </div>
+      <small class="muted">"Outside measurements, in any order."</small>
+      for field in side_fields { <Advice field={field}/> }
+    </div>
+    <div class="part">
+      <NumberField field={:weight}/>
+      <Advice field={:weight}/>
+    </div>
+    <label class="part">
+      "Destination"
+      <select value={desk.entry.zone} on.change={desk.enter(Entry { ..desk.entry, zone: value })}>
+        for zone in Zone.all {
+          <option value={zone.name}>"Zone {zone.number()}: {zone.label}"</option>
+        }
+      </select>
+    </label>
+  </section>
+}
+
+view NumberField(field: Field) {
+  live is_wrong = desk.entry.problem(field) is not none
+
+  <label>
+    {field.label}
+    <span class="input">
+      <input
+        inputmode="decimal"
+        autocomplete="off"
+        aria-label={field.label}
+        aria-invalid={@is_wrong}
+        aria-describedby="unit-{field.name} advice-{field.name}"
+        value={desk.entry.get(field)}
+        on.input={desk.enter(desk.entry.with_text(field, value))}
+      />
+      <span id="unit-{field.name}">{field.unit}</span>
+    </span>
+  </label>
+}
+
+view Advice(field: Field) {
+  if desk.entry.problem(field) is some(problem) {
+    <small id="advice-{field.name}" class="advice" role="alert">
+      "{field.label} {problem.advice}"
+    </small>
+  }
+}
+
+pub view Samples() {
+  <section class="samples" aria-label="Examples">
+    <h2 class="eyebrow">"Or try one"</h2>
+    for sample in Sample.all {
+      example = Entry { ..sample.entry(), zone: desk.entry.zone }
+      <button class="small" aria-pressed={example == desk.entry} on.click={desk.enter(example)}>
+        {sample.label}
+      </button>
+    }
+  </section>
+}
