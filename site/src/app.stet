@@ -1,3 +1,4 @@
+import ./carrier_panel { CarrierPanels }
 import ./desk
 import ./parcel_form { ParcelForm, Samples }
 import ./verdict { Verdict }
@@ -23,6 +24,7 @@ view Page() {
       }
       <div class="results" class.stale={not desk.is_complete} inert={not desk.is_complete}>
         <Verdict/>
+        <CarrierPanels/>
       </div>
     </div>
     <footer>"The carriers and their rates are invented."</footer>

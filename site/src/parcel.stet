@@ -1,6 +1,6 @@
 // What a seller wants to send. A box forgets the order in which its sides were given, so nothing
 // that's worked out from it can depend on that order.
-import ./units { Inches, Side, Weight }
+import ./units { Inches, Side, Weight, plain }
 
 pub table Zone | label: Str {
   local        | "Same city"
@@ -60,3 +60,5 @@ pub fn Parcel.trimmed(self, edge: Edge, cut: Inches) -> Parcel {
 
   Parcel { ..self, box: @box.trimmed(edge, cut) }
 }
+
+pub fn Carton.text(self) -> Text { "{plain(@length)} × {plain(@width)} × {plain(@height)} in" }

@@ -12,6 +12,13 @@ pub data Charge { key kind: ChargeKind, amount: Usd }
 pub type Quote { pub readonly charges: List<Charge>, pub readonly total: Usd }
   claim @total == @charges.sum(charge => charge.amount)
 
+// The charges that the page shows, which leave out any that come to nothing.
+pub fn Quote.listed(self) -> List<Charge> {
+  claim result.sum(charge => charge.amount) == @total
+
+  @charges.filter(charge => charge.amount != 0)
+}
+
 // Returns none if the carrier won't take the parcel.
 pub fn quote(card: RateCard, parcel: Parcel) -> Quote? {
   claim (result is none) == not accepts(card, parcel)

@@ -1,0 +1,73 @@
+import test_tabs { css, open_tab }
+import ./helpers { type_parcel }
+import ./samples { Sample }
+
+with test_tabs
+
+test "each carrier's price is set against the cheapest" {
+  tab = open_tab("/")
+  expect tab.texts(css(".standing strong")) == ["$23.26", "$22.07", "$25.50"]
+  expect tab.texts(css(".rank")) == ["$1.19 more", "Cheapest", "$3.43 more"]
+}
+
+test "the working goes from the sides to the billable weight" {
+  tab = open_tab("/")
+  expect tab.texts(css("article .sides"))
+    == ["22.5 × 14 × 8 in", "23 × 14 × 8 in", "22.2 × 14 × 8 in"]
+  expect tab.texts(css(".greater .figure")) == ["15.19 lb", "18.54 lb", "11.06 lb"]
+  expect tab.texts(css(".billable")) == ["15.25 lb billable", "19 lb billable", "11.5 lb billable"]
+  expect tab.texts(css("[data-carrier=tortoise] h4")) == [
+    "Take each side as measured",
+    "Count 225 cubic inches as a pound",
+    "Round the greater up to the half pound",
+    "Round only the total, up to 5 cents",
+  ]
+
+  tab.click("Kettlebell")
+  expect tab.texts(css(".greater :first-child")) == ["Actual", "Actual", "Actual"]
+}
+
+test "a receipt lists the charges that apply, and what each is based on" {
+  tab = open_tab("/")
+  expect tab.texts(css("[data-carrier=magpie] dt")) == [
+    "Base zone 3",
+    "Weight 15.25 lb × $0.83",
+    "Length fee over 22 in",
+    "Fuel 4.5% of the above",
+    "Total",
+  ]
+  expect tab.texts(css("[data-carrier=magpie] dd"))
+    == ["$5.10", "$12.66", "$4.50", "$1.00", "$23.26"]
+
+  // 54 × 30 × 8 / 139 is billed as 94 pounds, and 12.25% of 101.91 is 12.484.
+  tab.click("Bicycle")
+  tab.type("Side B", "8")
+  expect tab.texts(css("[data-carrier=jackrabbit] dt"))[2..4]
+    == ["Length fee over 48 in", "Girth fee over 105 in"]
+  expect tab.texts(css("[data-carrier=jackrabbit] dd"))
+    == ["$8.45", "$55.46", "$16.00", "$22.00", "$12.49", "$114.40"]
+}
+
+fn cents(shown: Str) -> Int {
+  shown.replace("$", "").replace(".", "").replace("−", "-").to_int() else panic("it isn't money")
+}
+
+test "the lines on the page add up to the totals on the page" {
+  tab = open_tab("/")
+  for sample in Sample.all {
+    tab.click(sample.label)
+    for carrier in Carrier.all {
+      lines = tab.texts(css("[data-carrier={carrier.name}] .charge dd"))
+      total = tab.texts(css("[data-carrier={carrier.name}] .total dd"))
+      expect lines.sum(line => cents(line)) == total.sum(line => cents(line))
+    }
+  }
+}
+
+test "a carrier that refuses gives every reason, and no price" {
+  tab = open_tab("/")
+  type_parcel(tab, "43", "4", "4", "41")
+  expect tab.texts(css("[data-carrier=magpie] .standing")) == ["Refused"]
+  expect tab.texts(css(".reason")) == ["It's over the length limit.", "It's over the weight limit."]
+  expect tab.texts(css(".cheapest h2")) == ["Jackrabbit Express"]
+}
