@@ -3,6 +3,7 @@ import icons { Icon }
 import ./carriers { Carrier }
 import ./desk
 import ./pricing { price }
+import ./rulers { Rulers }
 import ./units { Usd, dollars }
 import ./working { Working }
 
@@ -30,6 +31,10 @@ view CarrierPanel(carrier: Carrier) {
       </div>
       <Standing offered={price(@card, desk.parcel)} is_cheapest={@is_cheapest}/>
     </header>
+    <section>
+      <h3 class="eyebrow">"Your box against its limits"</h3>
+      <Rulers card={@card} parcel={desk.parcel}/>
+    </section>
     <section>
       <h3 class="eyebrow">"Worked out in this order"</h3>
       <Working card={@card} parcel={desk.parcel}/>
