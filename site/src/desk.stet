@@ -1,7 +1,9 @@
 // The page's state: what's been typed, and the rate cards that it's priced by.
 import ./entry { Entry }
+import ./offers { find_offers }
 import ./rates { Rates }
 import ./samples { Sample }
+import ./trimming { Trim }
 
 pub var entry = Sample.lamp.entry()
 
@@ -12,8 +14,19 @@ pub var parcel = Sample.lamp.entry().parcel() else panic("a sample is a valid en
 pub live is_complete = @entry.parcel() is not none
 
 pub live rates = Rates {}
+pub live offers = find_offers(@rates, @parcel)
+
+// What was typed before a run of trims, to go back to.
+pub var untrimmed: Entry? = none
 
 pub fn enter(typed: Entry) {
   @entry = typed
+  @untrimmed = none
   if typed.parcel() is some(valid) { @parcel = valid }
+}
+
+pub fn try_trim(trim: Trim) {
+  original = @untrimmed else @entry
+  enter(@entry.trimmed(trim.edge, trim.cut) else return)
+  @untrimmed = original
 }

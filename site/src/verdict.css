@@ -1,5 +1,23 @@
-.verdict { padding: 1.4rem; }
+.verdict { padding: 1.4rem; outline: none; }
+.words { display: grid; gap: 0.6rem; }
+p { margin: 0; }
 
-.answer p { margin: 0; font-size: 1.15rem; }
+.answer p { font-size: 1.15rem; }
 .bill { margin-right: 0.2rem; font: 700 3rem/1.15 var(--font-heading); font-variant-numeric: lining-nums; }
 .answer .nobody { color: var(--refused); font: 700 1.7rem/1.4 var(--font-heading); }
+.so-far { color: var(--muted-foreground); }
+
+.tip {
+  display: grid;
+  gap: 0.35rem;
+  justify-items: start;
+  padding: 0.9rem 1rem;
+  border-radius: 8px;
+  background: var(--saving-wash);
+}
+
+.tip:not(.no-trim) .eyebrow { color: var(--saving); }
+.no-trim { background: var(--desk); }
+.headline { font: 700 1.35rem/1.25 var(--font-heading); font-variant-numeric: lining-nums; }
+.why { margin-bottom: 0.3rem; }
+.deeper { margin-top: 0.3rem; }

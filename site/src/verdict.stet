@@ -1,25 +1,89 @@
-// The answer that the seller came for: who's cheapest, and at what price.
+// The answer that the seller came for: who's cheapest, and how little would make it cheaper.
+import icons { Icon }
 import ./desk
+import ./offers { Offer, steepest_later, why_none }
+import ./trimming { Trim }
 import ./units { dollars }
 
 pub view Verdict() {
-  live names = desk.rates.cheapest(desk.parcel).map(carrier => Text(carrier.title))
-
-  <section class="verdict paper" aria-label="Cheapest price">
-    <div class="answer" role="status">
-      if desk.rates.bill(desk.parcel) is some(bill) {
-        <h2 class="eyebrow">
-          if @names.size > 1 { "Tied for cheapest" } else { "Cheapest" }
-        </h2>
-        <p>
-          <strong class="bill">{dollars(bill)}</strong>
-          " with "
-          <b class="winner">{@names.join(" or ")}</b>
-        </p>
+  <section class="verdict paper" aria-label="Cheapest price" tabindex="-1">
+    <div class="words">
+      <Cheapest/>
+      <TrimsSoFar/>
+      if desk.offers.first() is some(offer) {
+        <SmallestTrim offer={offer}/>
       } else {
-        <h2 class="eyebrow">"Over the limits"</h2>
-        <p class="nobody">"No carrier takes this parcel."</p>
+        <div class="tip no-trim">
+          <h2 class="eyebrow">"No trim helps"</h2>
+          <p>{why_none(desk.rates, desk.parcel)}</p>
+        </div>
       }
     </div>
   </section>
+}
+
+view Cheapest() {
+  live names = desk.rates.cheapest(desk.parcel).map(carrier => Text(carrier.title))
+
+  <div class="answer" role="status">
+    if desk.rates.bill(desk.parcel) is some(bill) {
+      <h2 class="eyebrow">
+        if @names.size > 1 { "Tied for cheapest" } else { "Cheapest" }
+      </h2>
+      <p>
+        <strong class="bill">{dollars(bill)}</strong>
+        " with "
+        <b class="winner">{@names.join(" or ")}</b>
+      </p>
+    } else {
+      <h2 class="eyebrow">"Over the limits"</h2>
+      <p class="nobody">"No carrier takes this parcel."</p>
+    }
+  </div>
+}
+
+view TrimsSoFar() {
+  if desk.untrimmed is some(typed) and typed.parcel() is some(whole) {
+    was = desk.rates.bill(whole).map(bill => dollars(bill)) else "refused"
+    <p class="so-far">
+      <span>"It was {was} at {whole.box.text()}."</span>
+      " "
+      <button class="link" on.click={desk.enter(typed)}>"Undo trims"</button>
+    </p>
+  }
+}
+
+view SmallestTrim(offer: Offer) {
+  <div class="tip">
+    <h2 class="eyebrow">"Smallest trim that helps"</h2>
+    <p class="headline">"Take {offer.instruction()} and {outcome(offer)}."</p>
+    <p class="why">
+      "{offer.carrier.title} {offer.reason}, so you pay {dollars(offer.trim.price)}."
+    </p>
+    <TrimButton trim={offer.trim} class="primary">
+      <Icon name={icons.scissors}/>"Try this trim"
+    </TrimButton>
+    if steepest_later(desk.offers) is some(deeper) {
+      <p class="deeper">
+        <span>"Or take {deeper.instruction()} and " <b>{outcome(deeper)}</b> "."</span>
+        " "
+        <TrimButton trim={deeper.trim} class="link">"Try that"</TrimButton>
+      </p>
+    }
+  </div>
+}
+
+fn outcome(offer: Offer) -> Text {
+  if offer.saving is some(saving) {
+    "save {dollars(saving)}"
+  } else {
+    "ship it for {dollars(offer.trim.price)}"
+  }
+}
+
+// The next trim takes this one's place at once, so a double click would otherwise make both.
+pub view TrimButton(trim: Trim, children: view(), ...button) {
+  <button ... on.click={if event.click_count <= 1 { desk.try_trim(trim) }}>
+    children()
+  </button>
 }

@@ -1,0 +1,63 @@
+import test_tabs { css, open_tab }
+
+with test_tabs
+
+test "trying the smallest trim gives the price that was promised" {
+  tab = open_tab("/")
+  expect tab.texts(css(".headline, .why")) == [
+    "Take 0.2 in off the 22.2 in side and save $3.73.",
+    "Magpie Post drops its length fee and bills 0.25 lb less, so you pay $18.34.",
+  ]
+
+  tab.click("Try this trim")
+  expect tab.value("Side A") == "22"
+  expect tab.texts(css(".bill, .winner")) == ["$18.34", "Magpie Post"]
+}
+
+test "undoing goes back past every trim, until something is typed" {
+  tab = open_tab("/")
+  tab.click("Try this trim")
+  tab.click("Try this trim")
+  expect tab.value("Side C") == "7.5"
+  expect tab.texts(css(".so-far span")) == ["It was $22.07 at 22.2 × 14 × 8 in."]
+  tab.click("Undo trims")
+  expect tab.value("Side A") == "22.2" and tab.value("Side C") == "8"
+
+  tab.click("Try this trim")
+  tab.type("Weight", "5")
+  expect not tab.is_visible("Undo trims")
+}
+
+test "a double click makes one trim" {
+  tab = open_tab("/")
+  tab.double_click("Try this trim")
+  expect tab.value("Side A") == "22" and tab.value("Side C") == "8"
+}
+
+test "a much better trim nearby is offered too" {
+  tab = open_tab("/")
+  tab.click("Bicycle")
+
+  // 18 + 65 × 0.49 + 28 comes to $83.90 with fuel, and 18 + 58 × 0.49 to $50.05.
+  expect tab.texts(css(".deeper span")) == ["Or take 1 in off the 9 in side and save $33.85."]
+  tab.click("Try that")
+  expect tab.value("Side B") == "8" and tab.texts(css(".bill")) == ["$50.05"]
+}
+
+test "a parcel that nobody takes is told how to fit" {
+  tab = open_tab("/")
+  tab.click("Surfboard")
+
+  // 108 × 22 × 5 is billed as 53 pounds and has both fees, and 83.97 × 1.0775 = 90.478.
+  expect tab.texts(css(".headline"))
+    == ["Take 1.5 in off the 109.5 in side and ship it for $90.50."]
+  tab.click("Try this trim")
+  expect tab.texts(css(".so-far span")) == ["It was refused at 109.5 × 22 × 5 in."]
+}
+
+test "the page says so when no trim helps" {
+  tab = open_tab("/")
+  tab.click("Kettlebell")
+  expect tab.is_visible("You're already paying for its actual weight, and not for air.")
+  expect not tab.is_visible("Try this trim")
+}
