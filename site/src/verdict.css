@@ -1,4 +1,9 @@
-.verdict { padding: 1.4rem; outline: none; }
+.verdict { display: grid; gap: 1rem; align-items: center; padding: 1rem; outline: none; }
+
+@container (width > 40rem) {
+  .verdict { grid-template-columns: 5fr 4fr; padding: 1.2rem 1.4rem; }
+}
+
 .words { display: grid; gap: 0.6rem; }
 p { margin: 0; }
 

@@ -1,5 +1,6 @@
 // The answer that the seller came for: who's cheapest, and how little would make it cheaper.
 import icons { Icon }
+import ./box_picture { BoxPicture }
 import ./desk
 import ./offers { Offer, steepest_later, why_none }
 import ./trimming { Trim }
@@ -19,6 +20,7 @@ pub view Verdict() {
         </div>
       }
     </div>
+    <BoxPicture box={desk.parcel.box} trim={desk.offers.first()?.trim}/>
   </section>
 }
 

@@ -1,0 +1,20 @@
+import test_tabs { css, open_tab }
+
+with test_tabs
+
+test "the picture labels each side, and marks the one to trim" {
+  tab = open_tab("/")
+  expect tab.texts(css("[data-edge] tspan")) == ["22.2 in", "→ 22", "14 in", "8 in"]
+  tab.click("Try this trim")
+  expect tab.texts(css("[data-edge] tspan")) == ["22 in", "14 in", "8 in", "→ 7.5"]
+
+  // A slice off the height has all of the top, and only part of the other faces.
+  for face in Face.all {
+    slice = tab.attribute(css(".offcut [data-face={face.name}]"), "points")
+    box = tab.attribute(css(".cardboard [data-face={face.name}]"), "points")
+    expect (slice == box) == (face is :top)
+  }
+
+  tab.click("Kettlebell")
+  expect tab.count(css(".offcut")) == 0
+}

@@ -1,0 +1,16 @@
+import ./units { Side }
+
+test "any box stays inside the margins of its picture" (a: Side, b: Side, c: Side, face: Face) {
+  box = Carton(a, b, c)
+  for corner in whole(box).corners(face) {
+    point = Camera(box).place(corner)
+    expect 67.9 < point.x < 332.1 and 7.9 < point.y < 222.1
+  }
+}
+
+test "an offcut is a slice across the side that's trimmed" {
+  box = Carton(10, 8, 6)
+  expect offcut(box, :length, 1) == Block { from: Spot(9.0, 0.0, 0.0), to: Spot(10.0, 8.0, 6.0) }
+  expect offcut(box, :width, 1).from == Spot(0.0, 7.0, 0.0)
+  expect offcut(box, :height, 1).from == Spot(0.0, 0.0, 5.0)
+}
