@@ -17,6 +17,7 @@ footer { font-size: 0.85rem; text-align: center; }
 .inputs { display: grid; gap: 1.1rem; }
 .outputs { position: relative; container-type: inline-size; }
 .results { display: grid; grid-template-columns: minmax(0, 1fr); gap: 1.25rem; transition: opacity 0.2s; }
+.alert { margin: 0 0 1rem; }
 .stale { opacity: 0.25; filter: grayscale(1) blur(2px); }
 
 .waiting {

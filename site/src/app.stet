@@ -19,6 +19,11 @@ view Page() {
       <Samples/>
     </div>
     <div class="outputs">
+      if desk.are_rates_unreadable {
+        <p class="alert warning">
+          "Your saved rates couldn't be read, so these are the standard ones."
+        </p>
+      }
       if not desk.is_complete {
         <p class="waiting paper">"Finish your parcel's details to see its prices."</p>
       }

@@ -7,7 +7,7 @@
 /* The panels share their rows, so that like parts line up across them. */
 article {
   display: grid;
-  grid-row: span 3;
+  grid-row: span 4;
   grid-template: subgrid / minmax(0, 1fr);
   gap: 0;
 }
@@ -17,6 +17,7 @@ article > * + * { border-top: 1px dashed var(--rule); }
 .cheapest { border-color: var(--saving); box-shadow: 0 0 0 1px var(--saving); }
 
 header { display: flex; flex-wrap: wrap; gap: 0.5rem 0.6rem; align-items: center; }
+footer { display: flex; gap: 0.6rem; align-items: center; }
 .name { flex: 1; line-height: 1.2; }
 h2 { margin: 0; color: var(--carrier); font: 700 1rem/1.2 var(--font-sans); }
 h3.eyebrow { margin-bottom: 0.7rem; }

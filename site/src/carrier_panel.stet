@@ -3,6 +3,7 @@ import icons { Icon }
 import ./carriers { Carrier }
 import ./desk
 import ./pricing { price }
+import ./rate_editor { RateEditor }
 import ./rulers { Rulers }
 import ./units { Usd, dollars }
 import ./working { Working }
@@ -14,6 +15,7 @@ pub view CarrierPanels() {
 }
 
 view CarrierPanel(carrier: Carrier) {
+  var is_editing = false
   live card = desk.rates.card(carrier)
   live is_cheapest = desk.rates.cheapest(desk.parcel).has(carrier)
 
@@ -39,7 +41,20 @@ view CarrierPanel(carrier: Carrier) {
       <h3 class="eyebrow">"Worked out in this order"</h3>
       <Working card={@card} parcel={desk.parcel}/>
     </section>
+    <footer>
+      <button
+        class="small"
+        aria-label="Edit rates for {carrier.title}"
+        on.click={@is_editing = true}
+      >
+        <Icon name={icons.pencil}/>"Edit rates"
+      </button>
+      if desk.rates.edited.has(carrier) { <span class="badge">"Edited"</span> }
+    </footer>
   </article>
+  if @is_editing {
+    <RateEditor carrier={carrier} on.close={@is_editing = false}/>
+  }
 }
 
 view Logo(carrier: Carrier) {

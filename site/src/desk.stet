@@ -1,6 +1,9 @@
 // The page's state: what's been typed, and the rate cards that it's priced by.
+import storage
+import ./carriers { Carrier }
 import ./entry { Entry }
 import ./offers { find_offers }
+import ./rate_card { RateCard }
 import ./rates { Rates }
 import ./samples { Sample }
 import ./trimming { Trim }
@@ -13,7 +16,9 @@ pub var parcel = Sample.lamp.entry().parcel() else panic("a sample is a valid en
 
 pub live is_complete = @entry.parcel() is not none
 
-pub live rates = Rates {}
+live saved = storage.slot("rates", Rates {})
+pub live rates = @saved.value
+pub live are_rates_unreadable = @saved.is_unreadable
 pub live offers = find_offers(@rates, @parcel)
 
 // What was typed before a run of trims, to go back to.
@@ -23,6 +28,10 @@ pub fn enter(typed: Entry) {
   @entry = typed
   @untrimmed = none
   if typed.parcel() is some(valid) { @parcel = valid }
+}
+
+pub fn save_card(carrier: Carrier, card: RateCard) {
+  @saved.change(it => it.set_card(carrier, card))
 }
 
 pub fn try_trim(trim: Trim) {

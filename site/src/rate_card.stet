@@ -1,5 +1,6 @@
 // All that a carrier publishes about its prices. The ranges hold for a card that's typed in, and
 // for one that's read back from storage.
+import json { Json }
 import ./parcel { Zone }
 import ./units { Inches, Percent, Pounds, Side, Usd, Weight }
 
@@ -20,6 +21,8 @@ pub data RateCard {
   weight_step: WeightStep,
   money_rounding: MoneyRounding,
 }
+
+RateCard is Json
 
 pub data ZoneRate { base: Rate, per_pound: Rate }
 pub type ZoneRates = List<ZoneRate> where it.size == Zone.all.size

@@ -1,4 +1,5 @@
 // The rate cards that are in force, and which of them is cheapest for a parcel.
+import json { Json }
 import ./carriers { Carrier }
 import ./measuring { accepts, really_fits }
 import ./parcel { Parcel }
@@ -7,9 +8,21 @@ import ./rate_card { RateCard }
 import ./units { Usd }
 
 pub data Rates { edited: Map<Carrier, RateCard> = Map() }
+Rates is Json
 
 pub fn Rates.card(self, carrier: Carrier) -> RateCard {
   @edited.get(carrier) else carrier.standard_card()
+}
+
+pub fn Rates.set_card(edit self, carrier: Carrier, card: RateCard) {
+  claim @card(carrier) == card
+  claim every other: Carrier { other == carrier or @card(other) == old @card(other) }
+
+  if card == carrier.standard_card() {
+    _ = @edited.swap_remove(carrier)
+  } else {
+    @edited[carrier] = card
+  }
 }
 
 pub fn Rates.cards(self) -> List<RateCard> { Carrier.all.map(carrier => @card(carrier)) }

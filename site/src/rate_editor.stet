@@ -1,0 +1,136 @@
+// Edits a draft of one carrier's rate card. Prices on the page don't change until it's saved.
+import calls
+import editing { Draft }
+import form_state
+import widgets/dialog
+import ./carriers { Carrier }
+import ./desk
+import ./parcel { Zone }
+import ./pricing { price }
+import ./rate_card { GirthStyle, MoneyRounding, RateCard, SideStep, SizeRule, WeightStep }
+import ./units { dollars }
+
+pub view RateEditor(carrier: Carrier, on.close) {
+  var draft = Draft.of(desk.rates.card(carrier))
+
+  fn save(card: calls.Edit<RateCard>) {
+    desk.save_card(carrier, form_state.typed(card))
+    on.close()
+  }
+
+  // This kind of dialog ignores a stray click outside it, which would lose the edits.
+  <dialog.AlertDialog
+    class="editor"
+    aria-label="Rate card for {carrier.title}"
+    on.close={on.close()}
+  >
+    <form
+      data-carrier={carrier}
+      edits={edit @draft}
+      key={carrier}
+      data-validate-on-blur=""
+      on.submit={save(form)}
+    >
+      <header>
+        <h2 tabindex="-1" autofocus>"{carrier.title} rate card"</h2>
+        <button type="button" class="link" on.click={@draft.set(carrier.standard_card())}>
+          "Fill in standard rates"
+        </button>
+      </header>
+      <div class="groups">
+        <ZoneFields card={edit @draft}/>
+        <WeightFields card={edit @draft}/>
+        <SizeFields card={edit @draft}/>
+        <RoundingFields card={edit @draft}/>
+      </div>
+      <footer>
+        <output>{preview(@draft.value())}</output>
+        <button type="button" on.click={on.close()}>"Cancel"</button>
+        <button class="primary">"Save rates"</button>
+      </footer>
+    </form>
+  </dialog.AlertDialog>
+}
+
+fn preview(draft: RateCard?) -> Text {
+  card = draft else return "A field is blank or isn't valid."
+  parcel = desk.entry.parcel() else return ""
+  total = price(card, parcel) else return "Your parcel would be refused."
+  "Your parcel would cost {dollars(total)}."
+}
+
+view ZoneFields(edit card: Draft<RateCard>) {
+  <fieldset class="zones">
+    <legend>"Prices by zone"</legend>
+    for i, zone in Zone.all key zone {
+      <div class="zone">
+        <Field>
+          "Zone {zone.number()} base ($)"
+          <input inputmode="decimal" value={edit @card.zones[i].base}/>
+        </Field>
+        <Field>
+          "Zone {zone.number()} per lb ($)"
+          <input inputmode="decimal" value={edit @card.zones[i].per_pound}/>
+        </Field>
+      </div>
+    }
+  </fieldset>
+}
+
+view WeightFields(edit card: Draft<RateCard>) {
+  <fieldset>
+    <legend>"Weight and fuel"</legend>
+    <Field>"Cubic inches per pound" <input inputmode="decimal" value={edit @card.divisor}/></Field>
+    <Field>"Weight limit (lb)" <input inputmode="decimal" value={edit @card.max_weight}/></Field>
+    <Field>"Fuel surcharge (%)" <input inputmode="decimal" value={edit @card.fuel}/></Field>
+  </fieldset>
+}
+
+view SizeFields(edit card: Draft<RateCard>) {
+  <fieldset>
+    <legend>"Length and girth"</legend>
+    <RuleFields name="Length" rule={edit @card.length}/>
+    <RuleFields name="Girth" rule={edit @card.girth}/>
+    <label class="choice">
+      "Girth is judged as"
+      <select value={edit @card.girth_style}>
+        for style in GirthStyle.all { <option value={style.name}>{style.label}</option> }
+      </select>
+    </label>
+  </fieldset>
+}
+
+view RuleFields(name: Str, edit rule: Draft<SizeRule>) {
+  <Field>"{name} fee ($)" <input inputmode="decimal" value={edit @rule.fee}/></Field>
+  <Field>"{name} fee over (in)" <input inputmode="decimal" value={edit @rule.fee_over}/></Field>
+  <Field>"{name} limit (in)" <input inputmode="decimal" value={edit @rule.limit}/></Field>
+}
+
+view RoundingFields(edit card: Draft<RateCard>) {
+  <fieldset class="rounding">
+    <legend>"Rounding, in order"</legend>
+    <label class="choice">
+      "1. Sides"
+      <select value={edit @card.side_step}>
+        for step in SideStep.all { <option value={step.name}>{step.label}</option> }
+      </select>
+    </label>
+    <label class="choice">
+      "2. Billable weight"
+      <select value={edit @card.weight_step}>
+        for step in WeightStep.all { <option value={step.name}>{step.label}</option> }
+      </select>
+    </label>
+    <label class="choice">
+      "3. Money"
+      <select value={edit @card.money_rounding}>
+        for order in MoneyRounding.all { <option value={order.name}>{order.label}</option> }
+      </select>
+    </label>
+  </fieldset>
+}
+
+// The form puts a field's message after its label, and the wrapper keeps both in one grid cell.
+view Field(children: view()) {
+  <div><label>children()</label></div>
+}

@@ -1,0 +1,119 @@
+import test_tabs { BrowserTab, css, open_tab }
+
+with test_tabs
+
+const edit_magpie = "Edit rates for Magpie Post"
+const standard_prices: List<Text> = ["$23.26", "$22.07", "$25.50"]
+
+fn prices(tab: BrowserTab) -> List<Text> { tab.texts(css(".standing strong")) }
+
+fn change(tab: BrowserTab, carrier: Carrier, field: Str, text: Str) {
+  tab.click("Edit rates for {carrier.title}")
+  tab.type(field, text)
+  tab.click("Save rates")
+}
+
+test "an edit is previewed, saved and kept after a reload" {
+  tab = open_tab("/")
+  tab.click(edit_magpie)
+  tab.type("Length fee ($)", "0")
+
+  // 5.10 + 12.66, and 0.80 for fuel.
+  expect tab.is_visible("Your parcel would cost $18.56.")
+  expect prices(tab) == standard_prices
+  tab.click("Save rates")
+  tab.reload()
+  expect prices(tab) == ["$18.56", "$22.07", "$25.50"]
+  expect tab.texts(css(".winner, .badge")) == ["Magpie Post", "Edited"]
+}
+
+test "each field changes the part of the card that it names" {
+  tab = open_tab("/")
+  for (field, text, outcome) in [
+    ("Zone 3 base ($)", "6.10", "cost $24.31"),
+    ("Zone 3 per lb ($)", "1", "cost $25.97"),
+    ("Zone 4 base ($)", "99", "cost $23.26"),
+    ("Cubic inches per pound", "252", "cost $18.71"),
+    ("Weight limit (lb)", "4", "be refused"),
+    ("Fuel surcharge (%)", "0", "cost $22.26"),
+    ("Length fee over (in)", "22.5", "cost $18.56"),
+    ("Length limit (in)", "22", "be refused"),
+    ("Girth fee over (in)", "43", "cost $30.58"),
+    ("Girth limit (in)", "43", "be refused"),
+    ("Girth is judged as", "Length + girth", "cost $30.58"),
+    ("1. Sides", "as measured", "cost $23.04"),
+    ("2. Billable weight", "up to the pound", "cost $23.91"),
+    ("3. Money", "only the total, up to 5 cents", "cost $23.30"),
+  ] {
+    tab.click(edit_magpie)
+    tab.type(field, text)
+    expect tab.texts(css("output")) == ["Your parcel would {outcome}."]
+    tab.click("Cancel")
+  }
+
+  expect prices(tab) == standard_prices
+}
+
+test "a card with a mistake can't be saved, and Escape drops it" {
+  tab = open_tab("/")
+  for (field, text) in [
+    ("Cubic inches per pound", "0"),
+    ("Girth fee ($)", "-1"),
+    ("Zone 1 base ($)", ""),
+  ] {
+    change(tab, :magpie, field, text)
+    expect tab.is_visible("A field is blank or isn't valid.")
+    tab.press("escape")
+    expect prices(tab) == standard_prices and tab.count(css("dialog, .badge")) == 0
+  }
+}
+
+test "lowering the cheapest carrier's limit passes the title on" {
+  tab = open_tab("/")
+  change(tab, :jackrabbit, "Length limit (in)", "22")
+  expect tab.texts(css(".bill, .winner")) == ["$23.26", "Magpie Post"]
+}
+
+test "carriers that tie are both named" {
+  tab = open_tab("/")
+
+  // 3.96 + 12.66 + 4.50, and 0.95 for fuel.
+  change(tab, :magpie, "Zone 3 base ($)", "3.96")
+  expect tab.is_visible("Tied for cheapest")
+  expect tab.texts(css(".winner")) == ["Magpie Post or Jackrabbit Express"]
+  expect tab.texts(css(".rank")) == ["Cheapest", "Cheapest", "$3.43 more"]
+}
+
+test "the standard rates can be put back" {
+  tab = open_tab("/")
+  change(tab, :magpie, "Fuel surcharge (%)", "50")
+  tab.click(edit_magpie)
+  tab.type("Girth fee ($)", "oops")
+  tab.click("Fill in standard rates")
+  tab.click("Save rates")
+  expect prices(tab) == standard_prices and tab.count(css("dialog, .badge")) == 0
+}
+
+test "tabs that edit at the same time keep each other's changes" {
+  (first, second) = (open_tab("/"), open_tab("/"))
+  first.click(edit_magpie)
+  first.type("Length fee ($)", "0")
+  change(second, :jackrabbit, "Fuel surcharge (%)", "0")
+  change(second, :magpie, "Fuel surcharge (%)", "0")
+
+  // The first press only points out what the other tab changed on this card.
+  first.click("Save rates")
+  expect prices(first)[0] == "$22.26"
+  first.click("Save rates")
+  expect prices(first) == ["$17.76", "$19.66", "$25.50"] and prices(second) == prices(first)
+}
+
+test "a saved card that breaks the rules is set aside, with a warning" {
+  tab = open_tab("/")
+  change(tab, :magpie, "Cubic inches per pound", "252")
+  saved = tab.stored(:local, "rates") else panic("the rates were saved")
+  tab.store(:local, "rates", saved.replace("252", "0"))
+  tab.reload()
+  expect prices(tab) == standard_prices
+  expect tab.is_visible("Your saved rates couldn't be read, so these are the standard ones.")
+}
