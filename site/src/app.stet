@@ -1,4 +1,5 @@
 import ./carrier_panel { CarrierPanels }
+import ./deeper_cuts { DeeperCuts }
 import ./desk
 import ./parcel_form { ParcelForm, Samples }
 import ./verdict { Verdict }
@@ -30,6 +31,7 @@ view Page() {
       <div class="results" class.stale={not desk.is_complete} inert={not desk.is_complete}>
         <Verdict/>
         <CarrierPanels/>
+        if not desk.offers.is_empty() { <DeeperCuts key={desk.parcel.box.text()}/> }
       </div>
     </div>
     <footer>"The carriers and their rates are invented."</footer>

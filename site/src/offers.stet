@@ -1,4 +1,5 @@
 // Turns the trims that lower the bill into advice: what each saves, with whom, and why.
+import fields
 import ./carriers { Carrier }
 import ./measuring { measure }
 import ./parcel { Parcel }
@@ -20,6 +21,8 @@ pub data Offer {
   carrier: Carrier,
   reason: Text,
 }
+
+pub Offer is fields.Fields
 
 pub fn Offer.instruction(self) -> Text { "{inches(@trim.cut)} off the {inches(@side)} side" }
 

@@ -7,7 +7,7 @@ import ./trimming { Trim }
 import ./units { dollars }
 
 pub view Verdict() {
-  <section class="verdict paper" aria-label="Cheapest price" tabindex="-1">
+  <section id="verdict" class="verdict paper" aria-label="Cheapest price" tabindex="-1">
     <div class="words">
       <Cheapest/>
       <TrimsSoFar/>
@@ -83,9 +83,14 @@ fn outcome(offer: Offer) -> Text {
   }
 }
 
-// The next trim takes this one's place at once, so a double click would otherwise make both.
 pub view TrimButton(trim: Trim, children: view(), ...button) {
-  <button ... on.click={if event.click_count <= 1 { desk.try_trim(trim) }}>
+  fn try_trim() {
+    desk.try_trim(trim)
+    Window.focus("verdict")
+  }
+
+  // The next trim takes this one's place at once, so a double click would otherwise make both.
+  <button ... on.click={if event.click_count <= 1 { try_trim() }}>
     children()
   </button>
 }

@@ -1,0 +1,58 @@
+// Lists each point at which the bill falls, for a seller who can spare more than the smallest trim.
+import extra/data_table { Query }
+import ./desk
+import ./offers { Offer }
+import ./staircase { Staircase }
+import ./trimming { look_ahead }
+import ./units { dollars, inches }
+import ./verdict { TrimButton }
+
+const rows_per_page = 7
+
+// The offers are already in order of every figure, so there's nothing to sort by.
+const columns = [
+  data_table.column("cut", "Trim", has_data: false),
+  data_table.column("with", "Carrier", has_data: false),
+  data_table.column("bill", "Bill", numeric: true, has_data: false),
+  data_table.column("saves", "Saves", numeric: true, has_data: false),
+  data_table.actions_column("Try", width: 64),
+]
+
+pub view DeeperCuts() {
+  var query = Query { page_size: rows_per_page }
+  live table = data_table.table(
+    desk.offers,
+    offer => "{offer.trim.cut}",
+    columns,
+    @query,
+    on.query: @query = value,
+  )
+
+  <section class="paper">
+    <header>
+      <h2>"If you can spare a little more"</h2>
+      <p class="muted">
+        "The bill falls in steps. Here's each one, up to {inches(look_ahead)} past the smallest trim."
+      </p>
+    </header>
+    <Staircase bill={desk.rates.bill(desk.parcel)} offers={desk.offers}/>
+    <div class="listing">
+      <data_table.Table table={@table} label="Trims that lower the bill">
+        view cell(offer, field) { <OfferCell offer={offer} field={field}/> }
+      </data_table.Table>
+      if desk.offers.size > rows_per_page { <data_table.Footer table={@table}/> }
+    </div>
+  </section>
+}
+
+view OfferCell(offer: Offer, field: Str) {
+  match field {
+    "cut" => "{offer.instruction()}"
+    "with" => <span class="carrier" data-carrier={offer.carrier}>{offer.carrier.title}</span>
+    "bill" => "{dollars(offer.trim.price)}"
+    "saves" => <b class="saving">{offer.saving.map(saving => dollars(saving)) else "–"}</b>
+    else => <TrimButton trim={offer.trim} class="small" aria-label="Try {offer.instruction()}">
+      "Try"
+    </TrimButton>
+  }
+}

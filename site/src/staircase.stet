@@ -1,0 +1,78 @@
+// Charts the bill against the size of the trim. It falls in steps, with a dot for each offer.
+import ./offers { Offer }
+import ./trimming { look_ahead }
+import ./units { Inches, Usd, dollars, inches }
+
+const left = 62.0
+const right = 342.0
+const top = 14.0
+const lowest_step = 196.0
+const axis = 220.0
+
+data Scale { reach: Inches, dearest: Usd, cheapest: Usd }
+
+fn Scale.x(self, cut: Inches) -> F64 { (left + (right - left) * F64(cut) / F64(@reach)).round() }
+
+fn Scale.y(self, price: Usd) -> F64 {
+  if @dearest == @cheapest { return lowest_step }
+  (top + (lowest_step - top) * F64(@dearest - price) / F64(@dearest - @cheapest)).round()
+}
+
+// Whole inches, spaced so that there are five at most.
+fn Scale.ticks(self) -> List<Inches> {
+  whole_inches = @reach.to_int(:down)
+  gap = whole_inches / 5 + 1
+  List.filled_by(whole_inches / gap + 1, i => Inches(i * gap))
+}
+
+// A parcel that has no bill yet has no line until the first trim that makes it fit.
+fn steps(scale: Scale, bill: Usd?, offers: [Offer]) -> Text {
+  var points = List<Text>()
+  for i in 0..=offers.size {
+    from = if i == 0 { Inches(0) } else { offers[i - 1].trim.cut }
+    to = offers.get(i)?.trim.cut else scale.reach
+    price = if i == 0 { bill else continue } else { offers[i - 1].trim.price }
+    points.push("{scale.x(from)},{scale.y(price)} {scale.x(to)},{scale.y(price)}")
+  }
+
+  points.join(" ")
+}
+
+pub view Staircase(bill: Usd?, offers: [Offer]) {
+  first = offers.first() else return
+  last = offers.last() else return
+  scale = Scale {
+    reach: first.trim.cut + look_ahead,
+    dearest: bill else first.trim.price,
+    cheapest: last.trim.price,
+  }
+
+  <svg
+    class="staircase"
+    viewBox="0 0 360 258"
+    role="img"
+    aria-label="A chart of the bill, which falls in steps to {dollars(scale.cheapest)}"
+  >
+    if scale.dearest != scale.cheapest { <PriceLine scale={scale} price={scale.dearest}/> }
+    <PriceLine scale={scale} price={scale.cheapest}/>
+    for tick in scale.ticks() {
+      <line x1={scale.x(tick)} x2={scale.x(tick)} y1={top} y2={axis}/>
+      <text class="cut" x={scale.x(tick)} y={axis + 15.0}>{inches(tick)}</text>
+    }
+    <text x={(left + right) / 2.0} y={axis + 34.0}>"Taken off one side"</text>
+    <polyline points={steps(scale, bill, offers)}/>
+    for offer in offers key offer.trim.cut {
+      <circle
+        data-carrier={offer.carrier}
+        cx={scale.x(offer.trim.cut)}
+        cy={scale.y(offer.trim.price)}
+        r={if offers.size > 20 { 2.5 } else { 4.5 }}
+      />
+    }
+  </svg>
+}
+
+view PriceLine(scale: Scale, price: Usd) {
+  <line x1={left} x2={right} y1={scale.y(price)} y2={scale.y(price)}/>
+  <text class="price" x={left - 8.0} y={scale.y(price) + 4.0}>{dollars(price)}</text>
+}
