@@ -16,7 +16,7 @@ article > * { padding: 0.9rem 1rem; }
 article > * + * { border-top: 1px dashed var(--rule); }
 .cheapest { border-color: var(--saving); box-shadow: 0 0 0 1px var(--saving); }
 
-header { display: flex; flex-wrap: wrap; gap: 0.5rem 0.6rem; align-items: center; }
+header { display: flex; flex-wrap: wrap; gap: 0.5rem 0.6rem; align-items: center; align-content: start; }
 footer { display: flex; gap: 0.6rem; align-items: center; }
 .name { flex: 1; line-height: 1.2; }
 h2 { margin: 0; color: var(--carrier); font: 700 1rem/1.2 var(--font-sans); }
@@ -35,6 +35,8 @@ h3.eyebrow { margin-bottom: 0.7rem; }
 
 .standing { display: flex; gap: 0.6rem; align-items: center; width: 100%; margin: 0; }
 .standing strong { font: 700 1.8rem/1.2 var(--font-heading); font-variant-numeric: lining-nums; }
+.own-trim { width: 100%; margin: -0.3rem 0 0; color: var(--muted-foreground); font-size: 0.8rem; }
+.own-trim b { color: var(--saving); }
 .refused { color: var(--refused); }
 .rank { color: var(--muted-foreground); }
 

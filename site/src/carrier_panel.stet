@@ -3,9 +3,11 @@ import icons { Icon }
 import ./carriers { Carrier }
 import ./desk
 import ./pricing { price }
+import ./rate_card { RateCard }
 import ./rate_editor { RateEditor }
 import ./rulers { Rulers }
-import ./units { Usd, dollars }
+import ./trimming { smallest_trim }
+import ./units { Usd, dollars, inches }
 import ./working { Working }
 
 pub view CarrierPanels() {
@@ -32,6 +34,7 @@ view CarrierPanel(carrier: Carrier) {
         <small class="muted">{carrier.motto}</small>
       </div>
       <Standing offered={price(@card, desk.parcel)} is_cheapest={@is_cheapest}/>
+      <OwnTrim card={@card}/>
     </header>
     <section>
       <h3 class="eyebrow">"Your box against its limits"</h3>
@@ -74,6 +77,19 @@ view Standing(offered: Usd?, is_cheapest: Bool) {
       </span>
     } else {
       <strong class="refused">"Refused"</strong>
+    }
+  </p>
+}
+
+// The smallest trim for a seller who has to use this carrier, whether or not it's the cheapest.
+view OwnTrim(card: RateCard) {
+  <p class="own-trim">
+    if smallest_trim([card], desk.parcel, price(card, desk.parcel)) is some(trim) {
+      side = desk.parcel.box.side(trim.edge)
+      <b>{dollars(trim.price)}</b>
+      " with {inches(trim.cut)} off the {inches(side)} side"
+    } else {
+      "No trim to one side helps"
     }
   </p>
 }

@@ -71,3 +71,17 @@ test "a carrier that refuses gives every reason, and no price" {
   expect tab.texts(css(".reason")) == ["It's over the length limit.", "It's over the weight limit."]
   expect tab.texts(css(".cheapest h2")) == ["Jackrabbit Express"]
 }
+
+test "each carrier gives the smallest trim for its own price" {
+  tab = open_tab("/")
+
+  // Jackrabbit bills 22 × 14 × 8 as 18 pounds, so it's 8.45 + 10.62, and 2.34 for fuel.
+  expect tab.texts(css(".own-trim")) == [
+    "$18.34 with 0.2 in off the 22.2 in side",
+    "$21.41 with 0.2 in off the 22.2 in side",
+    "$25.25 with 0.04 in off the 8 in side",
+  ]
+
+  tab.click("Kettlebell")
+  expect tab.texts(css(".own-trim"))[0] == "No trim to one side helps"
+}
