@@ -1,18 +1,22 @@
 // The page's state: what's been typed, and the rate cards that it's priced by.
+import router
 import storage
 import ./carriers { Carrier }
 import ./entry { Entry }
 import ./offers { find_offers }
+import ./parcel { Zone }
 import ./rate_card { RateCard }
 import ./rates { Rates }
 import ./samples { Sample }
 import ./trimming { Trim }
 
-pub var entry = Sample.lamp.entry()
+const first_example = Sample.lamp.entry()
+
+pub var entry = entry_in_address() else first_example
 
 // The latest entry that made sense. It stays on the page, faded, while a field is being retyped,
 // so that the layout doesn't jump at every key.
-pub var parcel = Sample.lamp.entry().parcel() else panic("a sample is a valid entry")
+pub var parcel = @entry.parcel() else first_example.parcel() else panic("a sample is a valid entry")
 
 pub live is_complete = @entry.parcel() is not none
 
@@ -38,4 +42,26 @@ pub fn try_trim(trim: Trim) {
   original = @untrimmed else @entry
   enter(@entry.trimmed(trim.edge, trim.cut) else return)
   @untrimmed = original
+}
+
+fn entry_in_address() -> Entry? {
+  Entry {
+    a: try router.query("a"),
+    b: router.query("b") else "",
+    c: router.query("c") else "",
+    weight: router.query("lb") else "",
+    zone: Zone.from_name(router.query("zone") else "") else first_example.zone,
+  }
+}
+
+// The address holds the parcel, so that it outlasts a reload and can be sent to someone.
+task keep_address {
+  restart on @entry
+
+  // Some browsers limit how often an address may change, so this waits for a pause in the typing.
+  await sleep(300ms)
+  if @entry == (entry_in_address() else first_example) { return }
+  router.replace(
+    "?a={@entry.a}&b={@entry.b}&c={@entry.c}&lb={@entry.weight}&zone={@entry.zone.name}"
+  )
 }
