@@ -1,6 +1,7 @@
 import ./carrier_panel { CarrierPanels }
 import ./deeper_cuts { DeeperCuts }
 import ./desk
+import ./glossary { Glossary }
 import ./parcel_form { ParcelForm, Samples }
 import ./verdict { Verdict }
 
@@ -33,7 +34,10 @@ view Page() {
         <CarrierPanels/>
         if not desk.offers.is_empty() { <DeeperCuts key={desk.parcel.box.text()}/> }
       </div>
+      <Glossary/>
     </div>
-    <footer>"The carriers and their rates are invented."</footer>
+    <footer>
+      "The carriers and their rates are invented. Rates that you edit stay in this browser."
+    </footer>
   </main>
 }

@@ -18,7 +18,7 @@ test "the working goes from the sides to the billable weight" {
   expect tab.texts(css(".billable")) == ["15.25 lb billable", "19 lb billable", "11.5 lb billable"]
   expect tab.texts(css("[data-carrier=tortoise] h4")) == [
     "Take each side as measured",
-    "Count 225 cubic inches as a pound",
+    "Divide 2486.4 cubic inches by 225",
     "Round the greater up to the half pound",
     "Round only the total, up to 5 cents",
   ]

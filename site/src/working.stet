@@ -1,6 +1,6 @@
 // Shows a carrier's working, a step at a time, from the box's sides down to the total.
-import ./measuring { Limit, Measured, is_over, measure }
-import ./parcel { Parcel }
+import ./measuring { Limit, Measured, is_over, measure, volume }
+import ./parcel { Carton, Parcel }
 import ./pricing { ChargeKind, Quote, quote }
 import ./rate_card { RateCard }
 import ./units { Pounds, dollars, inches, plain, pounds }
@@ -15,7 +15,7 @@ pub view Working(card: RateCard, parcel: Parcel) {
       <p class="sides">{@measured.box.text()}</p>
     </li>
     <li>
-      <h4>"Count {card.divisor} cubic inches as a pound"</h4>
+      <h4>"Divide {cubic_inches(@measured.box)} by {card.divisor}"</h4>
       <WeightBar label="By size" weight={@measured.size_weight} greater={@greater}/>
       <WeightBar label="Actual" weight={parcel.weight} greater={@greater}/>
     </li>
@@ -35,6 +35,13 @@ pub view Working(card: RateCard, parcel: Parcel) {
       }
     </li>
   </ol>
+}
+
+type CubicInches = Decimal(2)
+
+// The volume is rounded only to be shown, and the weight comes from the exact one.
+fn cubic_inches(box: Carton) -> Text {
+  "{plain(CubicInches.units(volume(box).ceil_div(10_000)))} cubic inches"
 }
 
 view WeightBar(label: Str, weight: Pounds, greater: Pounds) {
