@@ -30,10 +30,10 @@ footer { font-size: 0.85rem; text-align: center; }
   text-align: center;
 }
 
-@media (width > 50rem) and (height > 40rem) {
+@media (width > 70rem) and (height > 40rem) {
   .inputs { position: sticky; top: 1rem; }
 }
 
-@media (width <= 50rem) {
+@media (width <= 70rem) {
   main { grid-template-columns: minmax(0, 1fr); gap: 1.1rem; padding: 1rem; }
 }

@@ -65,3 +65,21 @@ test "nobody is named when every carrier refuses" {
   expect tab.is_visible("No carrier takes this parcel.")
   expect tab.count(css(".bill, .winner")) == 0
 }
+
+test "the smallest and largest parcels fit a phone, a tablet and a laptop" {
+  set_time_limit(120s)
+  tab = open_tab("/")
+  for width in [340, 768, 1130] {
+    tab.resize(width, 800)
+    for size in ["0.01", "30.25", "999"] {
+      type_parcel(tab, size, size, size, size)
+      expect tab.count(css(".billable")) == 3
+      expect not tab.overflows_horizontally(css("html"))
+    }
+  }
+}
+
+test "random use never breaks the page" {
+  set_time_limit(120s)
+  open_tab("/").run_random_steps(150)
+}

@@ -1,6 +1,6 @@
 .carriers { display: grid; grid-template-columns: minmax(0, 1fr); gap: 1rem; }
 
-@container (width > 49rem) {
+@container (width > 44rem) {
   .carriers { grid-template-columns: repeat(3, minmax(0, 1fr)); }
 }
 

@@ -37,7 +37,7 @@ view CarrierPanel(carrier: Carrier) {
       <OwnTrim card={@card}/>
     </header>
     <section>
-      <h3 class="eyebrow">"Your box against its limits"</h3>
+      <h3 class="eyebrow">"Against the limits"</h3>
       <Rulers card={@card} parcel={desk.parcel}/>
     </section>
     <section>

@@ -1,4 +1,5 @@
 import ./helpers { lamp, sized }
+import ./rate_card { ZoneRate, Divisor, SizeRule }
 
 fn summary(offer: Offer) -> Text { "{offer.instruction()}: {offer.carrier.name} {offer.reason}" }
 
@@ -22,4 +23,21 @@ test "there's a reason when no trim helps" {
   expect why_none(Rates {}, sized(200, 200, 9, weight: 150)).contains("more than one side")
   expect why_none(Rates {}, sized(9, 9, 9, weight: 30)).contains("actual weight")
   expect why_none(Rates {}, sized(3, 3, 3, weight: 0.1)).contains("No cut")
+}
+
+test "every offer saves something and has a reason, however a card is edited" (
+  carrier: Carrier,
+  rate: ZoneRate,
+  divisor: Divisor,
+  length: SizeRule,
+  girth: SizeRule,
+  parcel: Parcel,
+) {
+  var rates = Rates {}
+  zones = List.filled(5, rate)
+  rates.set_card(carrier, RateCard { ..carrier.standard_card(), zones, divisor, length, girth })
+  for offer in find_offers(rates, parcel) {
+    expect not offer.reason.is_empty()
+    if offer.saving is some(saving) { expect saving > 0 }
+  }
 }

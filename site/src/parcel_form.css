@@ -19,9 +19,7 @@
 .part + .part { border-top: 2px solid var(--ink); }
 .sides { display: grid; grid-template-columns: repeat(3, minmax(0, 1fr)); gap: 0.4rem; }
 
-.input { gap: 0.15rem; padding-inline: 0.5rem; }
-.input span { padding: 0; }
-input { width: 100%; min-width: 0; padding-inline: 0; font-size: 1.1rem; font-weight: 700; }
+input { width: 100%; min-width: 0; padding-inline: 0.5rem; font-size: 1.1rem; font-weight: 700; }
 select { width: 100%; }
 .advice { color: var(--refused); }
 
@@ -29,3 +27,11 @@ select { width: 100%; }
 .samples h2 { width: 100%; }
 .samples button { border: 1px solid var(--rule); border-radius: 1rem; background: var(--paper); }
 .samples [aria-pressed="true"] { background: var(--ink); color: var(--paper); }
+
+/* On a tablet, the label runs along the top and leaves the full width to the three carriers. */
+@media (44rem < width <= 70rem) {
+  .shipping-label { display: grid; grid-template-columns: 5fr 2fr 4fr; }
+  .shipping-label h2 { grid-column: 1 / -1; }
+  .part { align-content: start; }
+  .part + .part { border-top: none; border-left: 2px solid var(--ink); }
+}

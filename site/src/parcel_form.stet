@@ -33,19 +33,16 @@ view NumberField(field: Field) {
   live is_wrong = desk.entry.problem(field) is not none
 
   <label>
-    {field.label}
-    <span class="input">
-      <input
-        inputmode="decimal"
-        autocomplete="off"
-        aria-label={field.label}
-        aria-invalid={@is_wrong}
-        aria-describedby="unit-{field.name} advice-{field.name}"
-        value={desk.entry.get(field)}
-        on.input={desk.enter(desk.entry.with_text(field, value))}
-      />
-      <span id="unit-{field.name}">{field.unit}</span>
-    </span>
+    <span>"{field.label} " <span id="unit-{field.name}" class="muted">"({field.unit})"</span></span>
+    <input
+      inputmode="decimal"
+      autocomplete="off"
+      aria-label={field.label}
+      aria-invalid={@is_wrong}
+      aria-describedby="unit-{field.name} advice-{field.name}"
+      value={desk.entry.get(field)}
+      on.input={desk.enter(desk.entry.with_text(field, value))}
+    />
   </label>
 }
 

@@ -21,5 +21,5 @@ input, select { width: 100%; min-width: 0; font-size: 1rem; scroll-margin-bottom
   fieldset { align-items: end; }
   .choice, .zone { grid-column: 1 / -1; }
   .zone { grid-template-columns: 1fr 1fr; }
-  output { width: 100%; }
+  output { flex: 1 0 100%; }
 }
