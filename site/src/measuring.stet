@@ -1,6 +1,6 @@
 // How a carrier sees a parcel: its rounded sides, its girth, its billable weight, and which limits
 // it's over.
-import ./parcel { Carton, Parcel }
+import ./parcel { Carton, Edge, Parcel }
 import ./rate_card { GirthStyle, RateCard, SideStep }
 import ./rounding { steps_up }
 import ./units { Inches, Pounds, Side }
@@ -12,6 +12,12 @@ pub data Measured { box: Carton, girth: Inches, size_weight: Pounds, billable: P
 pub fn measure(card: RateCard, parcel: Parcel) -> Measured {
   spec step = card.weight_step.size.units
   spec billed = result.billable.units
+
+  claim every edge: Edge {
+    is_rounded_up(parcel.box.side(edge), result.box.side(edge), card.side_step)
+  }
+
+  claim result.girth.units == stated_girth(card, result.box)
 
   // The billable weight is the first step that covers both the actual weight and the size.
   claim billed % step == 0
@@ -25,6 +31,15 @@ pub fn measure(card: RateCard, parcel: Parcel) -> Measured {
   greater = max(size_weight, parcel.weight)
   billable = card.weight_step.size * steps_up(greater.units, card.weight_step.size.units)
   Measured { box, girth: girth(box, card.girth_style), size_weight, billable }
+}
+
+spec fn is_rounded_up(side: Side, rounded: Side, step: SideStep) -> Bool {
+  side <= rounded < side + step.size and rounded.units % step.size.units == 0
+}
+
+spec fn stated_girth(card: RateCard, box: Carton) -> Int {
+  added = if card.girth_style is :with_length { box.length.units } else { 0 }
+  added + 2 * box.width.units + 2 * box.height.units
 }
 
 spec fn covers(hundredths: Int, weight: Pounds, box: Carton, divisor: Int) -> Bool {
@@ -41,8 +56,6 @@ pub fn rounded_box(box: Carton, step: SideStep) -> Carton {
 }
 
 fn rounded_side(side: Side, step: SideStep) -> Side {
-  claim side <= result < side + step.size and result.units % step.size.units == 0
-
   step.size * steps_up(side.units, step.size.units)
 }
 
@@ -69,7 +82,7 @@ pub fn is_over(card: RateCard, parcel: Parcel, limit: Limit) -> Bool {
 pub fn accepts(card: RateCard, parcel: Parcel) -> Bool {
   // Rounding never lets through a parcel that's really too large.
   claim if result { really_fits(card, parcel) }
-  claim if card.side_step is :exact { result == really_fits(card, parcel) }
+  claim result == really_fits(card, Parcel { ..parcel, box: measure(card, parcel).box })
 
   not (is_over(card, parcel, :length)
     or is_over(card, parcel, :girth)
@@ -78,9 +91,7 @@ pub fn accepts(card: RateCard, parcel: Parcel) -> Bool {
 
 // The limits, said of the parcel as it was typed, and without the code that applies them.
 pub spec fn really_fits(card: RateCard, parcel: Parcel) -> Bool {
-  box = parcel.box
-  added = if card.girth_style is :with_length { box.length.units } else { 0 }
   parcel.weight <= card.max_weight
-    and box.length <= card.length.limit
-    and added + 2 * box.width.units + 2 * box.height.units <= card.girth.limit.units
+    and parcel.box.length <= card.length.limit
+    and stated_girth(card, parcel.box) <= card.girth.limit.units
 }

@@ -47,6 +47,7 @@ pub fn Carton.side(self, edge: Edge) -> Side {
 // A side that's cut down may no longer be the longest, so the sides are sorted again.
 pub fn Carton.trimmed(self, edge: Edge, cut: Inches) -> Carton {
   require 0 <= cut < @side(edge)
+  claim result.length + result.width + result.height == @length + @width + @height - cut
 
   match edge {
     :length => Carton(@length - cut, @width, @height)

@@ -42,6 +42,7 @@ pub fn quote(card: RateCard, parcel: Parcel) -> Quote? {
 // A quote's total, without the work of listing its charges.
 pub fn price(card: RateCard, parcel: Parcel) -> Usd? {
   claim never panics
+  claim (result else 0) >= 0
   claim (result is none) == not accepts(card, parcel)
   claim if result is some(total) {
     total.units == stated_cents(card, parcel.zone, measure(card, parcel))
@@ -52,11 +53,11 @@ pub fn price(card: RateCard, parcel: Parcel) -> Usd? {
 }
 
 // The charges before fuel. `weight` is in hundredths of a cent, which is exact.
-pub data Costs { base: Rate, length_fee: Rate, girth_fee: Rate, weight: Size }
+data Costs { base: Rate, length_fee: Rate, girth_fee: Rate, weight: Size }
 
-pub fn Costs.flat(self) -> Usd { @base + @length_fee + @girth_fee }
+fn Costs.flat(self) -> Usd { @base + @length_fee + @girth_fee }
 
-pub fn unrounded_costs(card: RateCard, parcel: Parcel) -> Costs {
+fn unrounded_costs(card: RateCard, parcel: Parcel) -> Costs {
   measured = measure(card, parcel)
   rate = card.rate(parcel.zone)
   Costs {
@@ -71,12 +72,12 @@ fn fee(rule: SizeRule, size: Inches) -> Rate {
   if size > rule.fee_over { rule.fee } else { 0 }
 }
 
-pub data Rounded { weight: Usd, fuel: Usd, total: Usd }
+data Rounded { weight: Usd, fuel: Usd, total: Usd }
 
 // What the total has beyond its charges, once those are shown in whole cents.
 fn Rounded.leftover(self, costs: Costs) -> Usd { @total - costs.flat() - @weight - @fuel }
 
-pub fn round_costs(costs: Costs, fuel: FuelRate, order: MoneyRounding) -> Rounded {
+fn round_costs(costs: Costs, fuel: FuelRate, order: MoneyRounding) -> Rounded {
   // The rounding line can't hide a real charge.
   claim -0.01 <= result.leftover(costs) <= 0.05
   claim if order is :each_nearest | :each_up { result.leftover(costs) == 0 }
