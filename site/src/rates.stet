@@ -32,9 +32,7 @@ pub fn Rates.bill(self, parcel: Parcel) -> Usd? {
   claim every carrier: Carrier { not is_lower(price(@card(carrier), parcel), result) }
   claim result is none or any carrier: Carrier { price(@card(carrier), parcel) == result }
 
-  cards = @cards()
-  prove every carrier: Carrier { identical(cards[Int(carrier)], @card(carrier)) }
-  lowest_price(cards, parcel)
+  lowest_price(@cards(), parcel)
 }
 
 // Every carrier that has the lowest price, since there may be a tie.

@@ -22,6 +22,8 @@ pub proof fn smaller_never_costs_more(card: RateCard, small: Parcel, large: Parc
 
   rounding_keeps_the_fit(small.box, large.box, card.side_step)
   smaller_is_billed_less(card, small, large)
+
+  // So the smaller parcel is still accepted, and its stated price is no higher.
   prove if accepts(card, large) { accepts(card, small) }
   prove stated_cents(card, small.zone, measure(card, small))
     <= stated_cents(card, small.zone, measure(card, large))
@@ -39,7 +41,6 @@ pub proof fn deeper_cut_never_costs_more(
   spec (large, small) = (parcel.trimmed(edge, shallow), parcel.trimmed(edge, deep))
   claim not is_lower(lowest_price(cards, large), lowest_price(cards, small))
 
-  prove is_within(small, large)
   prove every card in cards { not is_lower(price(card, large), price(card, small)) } by {
     smaller_never_costs_more(card, small, large)
   }
@@ -59,6 +60,7 @@ proof fn smaller_is_billed_less(card: RateCard, small: Parcel, large: Parcel) {
   require is_within(small, large)
   claim measure(card, small).billable <= measure(card, large).billable
 
+  // The rounded boxes still fit one inside the other, and it's their volumes that are weighed.
   rounding_keeps_the_fit(small.box, large.box, card.side_step)
   smaller_has_less_volume(measure(card, small).box, measure(card, large).box)
 }

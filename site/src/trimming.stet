@@ -18,8 +18,6 @@ pub fn price_drops(cards: [RateCard], parcel: Parcel) -> List<Trim> {
   first = smallest_trim(cards, parcel, lowest_price(cards, parcel)) else return []
   var drops: List<Trim> = [first], to_beat = first.price
   while smallest_trim(cards, parcel, to_beat) is some(next) and next.cut <= first.cut + look_ahead {
-    invariant drops.first() == first
-
     drops.push(next)
     to_beat = next.price
   }
@@ -76,10 +74,11 @@ fn trim_edge(cards: [RateCard], parcel: Parcel, edge: Edge, to_beat: Usd?) -> Tr
   side = parcel.box.side(edge)
   var too_small: Inches = 0, enough: Inches = side, found: Trim? = none
   while enough - too_small > 0.01 {
-    invariant 0 <= too_small < enough <= side
     invariant too_small == 0
       or not is_lower(lowest_price(cards, parcel.trimmed(edge, too_small)), to_beat)
     invariant enough == (found?.cut else side)
+
+    // Whatever has been found so far is a real trim.
     invariant if found is some(trim) { keeps_its_promise(trim, cards, parcel, to_beat) }
 
     cut = Inches.units((too_small + enough).units / 2)
@@ -91,6 +90,7 @@ fn trim_edge(cards: [RateCard], parcel: Parcel, edge: Edge, to_beat: Usd?) -> Tr
     }
   }
 
+  // Since `too_small` doesn't help, no shallower cut can.
   prove every cut: Inches {
     if 0 < cut <= too_small {
       not is_lower(lowest_price(cards, parcel.trimmed(edge, cut)), to_beat)
