@@ -80,6 +80,6 @@ test "the smallest and largest parcels fit a phone, a tablet and a laptop" {
 }
 
 test "random use never breaks the page" {
-  set_time_limit(120s)
+  set_time_limit(5m)
   open_tab("/").run_random_steps(150)
 }

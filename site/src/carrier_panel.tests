@@ -85,3 +85,19 @@ test "each carrier gives the smallest trim for its own price" {
   tab.click("Kettlebell")
   expect tab.texts(css(".own-trim"))[0] == "No trim to one side helps"
 }
+
+test "the two weights' bars are in proportion" {
+  tab = open_tab("/")
+  greater = tab.attribute(css("[data-carrier=magpie] .greater .bar"), "style") else ""
+  lesser = tab.attribute(css("[data-carrier=magpie] :not(.greater) > .bar"), "style") else ""
+
+  // 4.2 is 27.6% of 15.19.
+  expect greater.contains("width: 100%") and lesser.contains("width: 27%")
+}
+
+test "a receipt names the rates of the chosen zone" {
+  tab = open_tab("/")
+  tab.type("Destination", "Zone 4: Coast to coast")
+  expect tab.texts(css("[data-carrier=magpie] dt"))[..2]
+    == ["Base zone 4", "Weight 15.25 lb × $1.14"]
+}

@@ -27,6 +27,7 @@ test "the chart draws the same steps" {
   line = tab.attribute(css(".staircase polyline"), "points") else ""
   expect line.starts_with("62,14 80,14 80,138 123,138") and line.ends_with("342,196")
   expect tab.attribute(css(".staircase circle:first-of-type"), "cy") == "138"
+  expect tab.attribute(css(".staircase circle:first-of-type"), "cx") == "80"
 }
 
 test "a refused parcel's line starts at the trim that makes it fit" {

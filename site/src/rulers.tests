@@ -17,6 +17,7 @@ test "each ruler gives the size, its margin and its lines" {
   expect tab.texts(css("[data-carrier=magpie] .legend span"))
     == ["$4.50 over 22 in", "Limit 42 in", "$7.00 over 52 in", "Limit 72 in", "Limit 40 lb"]
   expect tab.texts(css("[data-carrier=jackrabbit] .size"))[1] == "Length + girth 67 in"
+  expect tab.texts(css("[data-tone=fee] .size")) == ["Length 22.5 in"]
   expect tab.count(css("[data-carrier=jackrabbit] [data-limit=girth] .piece")) == 5
 }
 
@@ -26,6 +27,7 @@ test "the box and the lines are drawn to one scale" {
   // The limit of 42 inches is at 252, so an inch is 6.
   expect drawn(tab, "[data-limit=length] .piece", "width") == "135.0"
   expect drawn(tab, "[data-limit=length] .fee-line", "x1") == "132.0"
+  expect drawn(tab, "[data-limit=length] .fee-zone", "width") == "120.0"
   expect drawn(tab, "[data-limit=length] .limit-line", "x1") == "252.0"
 
   // Here an inch is 3.5, and the last face starts after 14 + 8 + 14 of them.
@@ -41,7 +43,19 @@ test "a box that's over a limit is drawn past it" {
     == ["21 in over limit", "0 in to spare", "10 lb over limit"]
   expect drawn(tab, "[data-limit=length] .piece", "width") == "252.0"
   expect drawn(tab, "[data-limit=length] .limit-line", "x1") == "168.0"
+  expect tab.texts(css("[data-tone=refused] .size")) == ["Length 63 in", "Weight 50 lb"]
 
   tab.type("Side A", "42")
   expect tab.texts(css("[data-carrier=magpie] .margin"))[0] == "20 in into fee"
+}
+
+test "a fee that can't be charged isn't drawn" {
+  tab = open_tab("/")
+  tab.click("Edit rates for Magpie Post")
+  tab.type("Length fee ($)", "0")
+  tab.type("Girth fee over (in)", "80")
+  tab.click("Save rates")
+  expect tab.count(css("[data-carrier=magpie] .fee-zone")) == 0
+  expect tab.texts(css("[data-carrier=magpie] .margin"))[..2]
+    == ["19.5 in to spare", "28 in to spare"]
 }
