@@ -23,6 +23,11 @@ pub fn Quote.listed(self) -> List<Charge> {
 pub fn quote(card: RateCard, parcel: Parcel) -> Quote? {
   claim (result is none) == not accepts(card, parcel)
   claim if result is some(found) { found.total == price(card, parcel) }
+  claim if result is some(found) {
+    every charge in found.charges {
+      if charge.kind is :rounding { is_only_rounding(charge.amount, card.money_rounding) }
+    }
+  }
 
   if not accepts(card, parcel) { return none }
   costs = unrounded_costs(card, parcel)
@@ -37,6 +42,11 @@ pub fn quote(card: RateCard, parcel: Parcel) -> Quote? {
   ]
 
   Quote { charges, total: rounded.total }
+}
+
+// The rounding line is too small to hide a real charge.
+spec fn is_only_rounding(amount: Usd, order: MoneyRounding) -> Bool {
+  if order is :each_nearest | :each_up { amount == 0 } else { -0.01 <= amount <= 0.05 }
 }
 
 // A quote's total, without the work of listing its charges.
@@ -78,10 +88,6 @@ data Rounded { weight: Usd, fuel: Usd, total: Usd }
 fn Rounded.leftover(self, costs: Costs) -> Usd { @total - costs.flat() - @weight - @fuel }
 
 fn round_costs(costs: Costs, fuel: FuelRate, order: MoneyRounding) -> Rounded {
-  // The rounding line can't hide a real charge.
-  claim -0.01 <= result.leftover(costs) <= 0.05
-  claim if order is :each_nearest | :each_up { result.leftover(costs) == 0 }
-
   match order {
     :each_nearest => round_each(costs, fuel, is_up: false)
     :each_up => round_each(costs, fuel, is_up: true)
