@@ -72,6 +72,19 @@ test "a carrier that refuses gives every reason, and no price" {
   expect tab.texts(css(".cheapest h2")) == ["Jackrabbit Express"]
 }
 
+test "a parcel that's over one limit is refused for just that one" {
+  tab = open_tab("/")
+  for (length, height, weight, limit) in [
+    ("42.01", "16", "40", "length"),
+    ("42", "16.01", "40", "girth"),
+    ("42", "16", "40.01", "weight"),
+  ] {
+    type_parcel(tab, length, "20", height, weight)
+    expect tab.texts(css(".reason")) == ["It's over the {limit} limit."]
+    expect tab.attribute(css("[data-tone=refused]"), "data-limit") == limit
+  }
+}
+
 test "each carrier gives the smallest trim for its own price" {
   tab = open_tab("/")
 

@@ -19,6 +19,10 @@ pub fn measure(card: RateCard, parcel: Parcel) -> Measured {
 
   claim result.girth.units == stated_girth(card, result.box)
 
+  // The weight by size is the first hundredth of a pound that covers the volume.
+  claim covers_size(result.size_weight.units, result.box, card.divisor)
+  claim not covers_size(result.size_weight.units - 1, result.box, card.divisor)
+
   // The billable weight is the first step that covers both the actual weight and the size.
   claim billed % step == 0
   claim covers(billed, parcel.weight, result.box, card.divisor)
@@ -43,8 +47,11 @@ spec fn stated_girth(card: RateCard, box: Carton) -> Int {
 }
 
 spec fn covers(hundredths: Int, weight: Pounds, box: Carton, divisor: Int) -> Bool {
-  hundredths >= weight.units
-    and hundredths * divisor * 10_000 >= box.length.units * box.width.units * box.height.units
+  hundredths >= weight.units and covers_size(hundredths, box, divisor)
+}
+
+spec fn covers_size(hundredths: Int, box: Carton, divisor: Int) -> Bool {
+  hundredths * divisor * 10_000 >= box.length.units * box.width.units * box.height.units
 }
 
 pub fn rounded_box(box: Carton, step: SideStep) -> Carton {
@@ -71,6 +78,15 @@ fn girth(box: Carton, style: GirthStyle) -> Inches {
 }
 
 pub fn is_over(card: RateCard, parcel: Parcel, limit: Limit) -> Bool {
+  // The page gives these as the reasons for a refusal, so each has to answer to its own name.
+  spec rounded = measure(card, parcel).box
+  claim if limit is :length { result == (rounded.length > card.length.limit) }
+  claim if limit is :girth {
+    result == (stated_girth(card, rounded) > card.girth.limit.units)
+  }
+
+  claim if limit is :weight { result == (parcel.weight > card.max_weight) }
+
   box = rounded_box(parcel.box, card.side_step)
   match limit {
     :length => box.length > card.length.limit

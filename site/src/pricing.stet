@@ -52,6 +52,7 @@ spec fn is_only_rounding(amount: Usd, order: MoneyRounding) -> Bool {
 // A quote's total, without the work of listing its charges.
 pub fn price(card: RateCard, parcel: Parcel) -> Usd? {
   claim never panics
+  claim terminates
   claim (result else 0) >= 0
   claim (result is none) == not accepts(card, parcel)
   claim if result is some(total) {
@@ -62,12 +63,18 @@ pub fn price(card: RateCard, parcel: Parcel) -> Usd? {
   round_costs(unrounded_costs(card, parcel), card.fuel, card.money_rounding).total
 }
 
-// The charges before fuel. `weight` is in hundredths of a cent, which is exact.
-data Costs { base: Rate, length_fee: Rate, girth_fee: Rate, weight: Size }
+// In hundredths of a cent, which is exact. The largest box is billed as under 20 million pounds,
+// at under $1,000 each.
+type WeightCharge = Int where 0 <= it <= 20_000_000 * 1000 * 10_000
+
+// The charges before fuel.
+data Costs { base: Rate, length_fee: Rate, girth_fee: Rate, weight: WeightCharge }
 
 fn Costs.flat(self) -> Usd { @base + @length_fee + @girth_fee }
 
 fn unrounded_costs(card: RateCard, parcel: Parcel) -> Costs {
+  claim never panics
+
   measured = measure(card, parcel)
   rate = card.rate(parcel.zone)
   Costs {
@@ -88,6 +95,8 @@ data Rounded { weight: Usd, fuel: Usd, total: Usd }
 fn Rounded.leftover(self, costs: Costs) -> Usd { @total - costs.flat() - @weight - @fuel }
 
 fn round_costs(costs: Costs, fuel: FuelRate, order: MoneyRounding) -> Rounded {
+  claim never panics
+
   match order {
     :each_nearest => round_each(costs, fuel, is_up: false)
     :each_up => round_each(costs, fuel, is_up: true)

@@ -52,6 +52,7 @@ pub fn Rates.cheapest(self, parcel: Parcel) -> List<Carrier> {
 
 pub fn lowest_price(cards: [RateCard], parcel: Parcel) -> Usd? {
   claim never panics
+  claim terminates
   claim every card in cards { not is_lower(price(card, parcel), result) }
   claim result is none or any card in cards { price(card, parcel) == result }
 

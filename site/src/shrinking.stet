@@ -41,6 +41,13 @@ pub proof fn deeper_cut_never_costs_more(
   spec (large, small) = (parcel.trimmed(edge, shallow), parcel.trimmed(edge, deep))
   claim not is_lower(lowest_price(cards, large), lowest_price(cards, small))
 
+  smaller_never_raises_the_bill(cards, small, large)
+}
+
+pub proof fn smaller_never_raises_the_bill(cards: [RateCard], small: Parcel, large: Parcel) {
+  require is_within(small, large)
+  claim not is_lower(lowest_price(cards, large), lowest_price(cards, small))
+
   prove every card in cards { not is_lower(price(card, large), price(card, small)) } by {
     smaller_never_costs_more(card, small, large)
   }
