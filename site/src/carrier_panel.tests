@@ -48,6 +48,20 @@ test "a receipt lists the charges that apply, and what each is based on" {
     == ["$8.45", "$55.46", "$16.00", "$22.00", "$12.49", "$114.40"]
 }
 
+test "a receipt with all six lines has each amount beside its name" {
+  tab = open_tab("/")
+  type_parcel(tab, "108", "22", "5", "24")
+  expect tab.texts(css("[data-carrier=tortoise] :is(dt, dd)")) == [
+    "Base zone 3", "$18.00",
+    "Weight 53 lb × $0.49", "$25.97",
+    "Length fee over 60 in", "$12.00",
+    "Girth fee over 130 in", "$28.00",
+    "Fuel 7.75% of the above", "$6.51",
+    "Rounding of the total", "$0.02",
+    "Total", "$90.50",
+  ]
+}
+
 fn cents(shown: Str) -> Int {
   shown.replace("$", "").replace(".", "").replace("−", "-").to_int() else panic("it isn't money")
 }

@@ -3,7 +3,7 @@ import ./measuring { Measured, accepts, measure }
 import ./parcel { Parcel }
 import ./rate_card { FuelRate, MoneyRounding, Rate, RateCard, SizeRule }
 import ./rounding { steps_nearest, steps_up }
-import ./stated_price { stated_cents }
+import ./stated_price { is_as_stated, stated_cents }
 import ./units { Inches, Usd }
 
 pub type ChargeKind = base | weight | length_fee | girth_fee | fuel | rounding
@@ -15,6 +15,8 @@ pub type Quote { pub readonly charges: List<Charge>, pub readonly total: Usd }
 // The charges that the page shows, which leave out any that come to nothing.
 pub fn Quote.listed(self) -> List<Charge> {
   claim result.sum(charge => charge.amount) == @total
+  claim every charge in result { @charges.has(charge) and charge.amount != 0 }
+  claim every charge in @charges { result.has(charge) or charge.amount == 0 }
 
   @charges.filter(charge => charge.amount != 0)
 }
@@ -23,9 +25,12 @@ pub fn Quote.listed(self) -> List<Charge> {
 pub fn quote(card: RateCard, parcel: Parcel) -> Quote? {
   claim (result is none) == not accepts(card, parcel)
   claim if result is some(found) { found.total == price(card, parcel) }
+
+  // There's one line of each kind, in order, and each has the amount that goes with its name.
+  claim if result is some(found) { found.charges.map(charge => charge.kind) == ChargeKind.all }
   claim if result is some(found) {
     every charge in found.charges {
-      if charge.kind is :rounding { is_only_rounding(charge.amount, card.money_rounding) }
+      is_as_stated(charge, card, parcel.zone, measure(card, parcel))
     }
   }
 
@@ -42,11 +47,6 @@ pub fn quote(card: RateCard, parcel: Parcel) -> Quote? {
   ]
 
   Quote { charges, total: rounded.total }
-}
-
-// The rounding line is too small to hide a real charge.
-spec fn is_only_rounding(amount: Usd, order: MoneyRounding) -> Bool {
-  if order is :each_nearest | :each_up { amount == 0 } else { -0.01 <= amount <= 0.05 }
 }
 
 // A quote's total, without the work of listing its charges.
