@@ -49,6 +49,11 @@ pub fn Carton.trimmed(self, edge: Edge, cut: Inches) -> Carton {
   require 0 <= cut < @side(edge)
   claim result.length + result.width + result.height == @length + @width + @height - cut
 
+  // The side that's named is cut, and the other two stay as they were.
+  claim if edge is :length { result.has_sides(@length - cut, @width, @height) }
+  claim if edge is :width { result.has_sides(@length, @width - cut, @height) }
+  claim if edge is :height { result.has_sides(@length, @width, @height - cut) }
+
   match edge {
     :length => Carton(@length - cut, @width, @height)
     :width => Carton(@length, @width - cut, @height)
@@ -56,8 +61,23 @@ pub fn Carton.trimmed(self, edge: Edge, cut: Inches) -> Carton {
   }
 }
 
+// The box has these three sides, in some order.
+pub spec fn Carton.has_sides(self, a: Inches, b: Inches, c: Inches) -> Bool {
+  is_permutation([@length, @width, @height], [a, b, c])
+}
+
+// This box is what a seller gets from `whole` by taking `cut` off a side that measures `side`.
+pub spec fn Carton.is_cut_from(self, whole: Carton, side: Inches, cut: Inches) -> Bool {
+  Carton { length, width, height } = whole
+  (side == length and @has_sides(side - cut, width, height))
+    or (side == width and @has_sides(length, side - cut, height))
+    or (side == height and @has_sides(length, width, side - cut))
+}
+
 pub fn Parcel.trimmed(self, edge: Edge, cut: Inches) -> Parcel {
   require 0 <= cut < @box.side(edge)
+  claim result.box.is_cut_from(@box, @box.side(edge), cut)
+  claim result.weight == @weight and result.zone == @zone
 
   Parcel { ..self, box: @box.trimmed(edge, cut) }
 }
