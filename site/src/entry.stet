@@ -2,6 +2,8 @@
 import ./parcel { Carton, Edge, Parcel, Zone }
 import ./units { Inches, Pounds, Side, Weight, plain }
 
+part proofs/entry
+
 pub table Field | label: Str | unit: Str {
   side_a        | "Side A"   | "in"
   side_b        | "Side B"   | "in"
@@ -38,6 +40,15 @@ pub fn Entry.with_text(self, field: Field, text: Str) -> Entry {
 }
 
 pub fn Entry.parcel(self) -> Parcel? {
+  // There's a parcel just when the form has no complaint, and it has the numbers that were typed.
+  claim (result is not none) == Field.all.all(field => @problem(field) is none)
+  claim if result is some(parcel) {
+    (read_side(@a), read_side(@b), read_side(@c)) is (some(a), some(b), some(c))
+      and parcel.box.has_sides(a, b, c)
+      and parcel.weight == read_weight(@weight)
+      and parcel.zone == @zone
+  }
+
   box = Carton(try read_side(@a), try read_side(@b), try read_side(@c))
   Parcel { box, weight: try read_weight(@weight), zone: @zone }
 }
@@ -63,8 +74,18 @@ pub fn Entry.problem(self, field: Field) -> Problem? {
 
 // Makes the cut in whichever field that edge was typed in, and leaves the others as they are.
 pub fn Entry.trimmed(self, edge: Edge, cut: Inches) -> Entry? {
+  // What's left in the form reads as the very parcel that the trim was priced for.
+  claim if @parcel() is some(whole) and 0 <= cut < whole.box.side(edge) {
+    result is some(after) and after.parcel() == whole.trimmed(edge, cut)
+  }
+
+  claim if result is some(after) {
+    any field in side_fields { after == @with_text(field, after.get(field)) }
+  }
+
   side = (try @parcel()).box.side(edge)
   field = try side_fields.first_where(field => read_side(@get(field)) == side)
+  proof if 0 <= cut < side { side_reads_back(side - cut) }
   @with_text(field, plain(side - cut))
 }
 

@@ -33,3 +33,12 @@ test "a trim changes only one of two equal sides" {
   square = Entry { ..typed, a: "14" }
   expect square.trimmed(:height, 1) == Entry { ..square, a: "13" }
 }
+
+test "a side that's cut to be the shortest stays in its field, and the rest stay as they're spelled" {
+  spelled = Entry { a: "8.", b: "22,2", c: " 14", weight: "4.20" }
+  expect spelled.trimmed(:length, 21.7) == Entry { ..spelled, b: "0.5" }
+}
+
+test "a form that isn't finished can't be trimmed" (field: Field) {
+  expect typed.with_text(field, "").trimmed(:length, 0.2) is none
+}
