@@ -67,6 +67,13 @@ pub fn lowest_price(cards: [RateCard], parcel: Parcel) -> Usd? {
 
 // Compares two prices, where none is a refusal. Any price is lower than a refusal.
 pub fn is_lower(offered: Usd?, than: Usd?) -> Bool {
+  // The claims about cheapness are all worded through this, so it's pinned down here.
+  claim result == match (offered, than) {
+    (some(a), some(b)) => a.units < b.units
+    (some(_), none) => true
+    (none, _) => false
+  }
+
   amount = offered else return false
   amount < (than else return true)
 }

@@ -13,11 +13,38 @@ pub data Trim { edge: Edge, cut: Inches, price: Usd }
 
 // The smallest trim, and then each deeper one nearby that beats all of those before it.
 pub fn price_drops(cards: [RateCard], parcel: Parcel) -> List<Trim> {
-  claim result.first() == smallest_trim(cards, parcel, lowest_price(cards, parcel))
+  spec bill = lowest_price(cards, parcel)
+  claim terminates
+  claim result.first() == smallest_trim(cards, parcel, bill)
+  claim every trim in result { keeps_its_promise(trim, cards, parcel, bill) }
+  claim every trim in result { trim.cut <= result[0].cut + look_ahead }
+  claim each_is_deeper_and_cheaper(result)
+  claim every edge: Edge { none_is_left_out(result, cards, parcel, edge) }
 
   first = smallest_trim(cards, parcel, lowest_price(cards, parcel)) else return []
   var drops: List<Trim> = [first], to_beat = first.price
   while smallest_trim(cards, parcel, to_beat) is some(next) and next.cut <= first.cut + look_ahead {
+    spec last = drops[drops.size - 1]
+
+    invariant drops.first() == first
+    invariant last.price == to_beat
+    invariant every trim in drops { keeps_its_promise(trim, cards, parcel, bill) }
+    invariant every trim in drops { trim.cut <= first.cut + look_ahead }
+    invariant each_is_deeper_and_cheaper(drops)
+
+    // A cut that beats the last drop is deeper, and any other that helps has been matched.
+    invariant every edge: Edge {
+      every cut: Inches {
+        if gets_below(to_beat, cards, parcel, edge, cut) {
+          cut > last.cut
+        } else if gets_below(bill, cards, parcel, edge, cut) {
+          is_matched(drops, cards, parcel, edge, cut)
+        }
+      }
+    }
+
+    decreases to_beat.units
+
     drops.push(next)
     to_beat = next.price
   }
@@ -25,11 +52,52 @@ pub fn price_drops(cards: [RateCard], parcel: Parcel) -> List<Trim> {
   drops
 }
 
+spec fn each_is_deeper_and_cheaper(drops: [Trim]) -> Bool {
+  every i in 1..drops.size {
+    drops[i].cut > drops[i - 1].cut and drops[i].price < drops[i - 1].price
+  }
+}
+
+// Any cut within reach that lowers the bill is listed, or does no better than one that is.
+spec fn none_is_left_out(drops: [Trim], cards: [RateCard], parcel: Parcel, edge: Edge) -> Bool {
+  every cut: Inches {
+    if gets_below(lowest_price(cards, parcel), cards, parcel, edge, cut) {
+      drops.first() is some(first)
+        and (cut > first.cut + look_ahead or is_matched(drops, cards, parcel, edge, cut))
+    }
+  }
+}
+
+// One of the drops is no deeper than this cut, and no dearer.
+spec fn is_matched(
+  drops: [Trim],
+  cards: [RateCard],
+  parcel: Parcel,
+  edge: Edge,
+  cut: Inches,
+) -> Bool {
+  any trim in drops {
+    trim.cut <= cut and not gets_below(trim.price, cards, parcel, edge, cut)
+  }
+}
+
+// The cut leaves a box, whose lowest price is below `to_beat`.
+spec fn gets_below(
+  to_beat: Usd?,
+  cards: [RateCard],
+  parcel: Parcel,
+  edge: Edge,
+  cut: Inches,
+) -> Bool {
+  0 < cut < parcel.box.side(edge)
+    and is_lower(lowest_price(cards, parcel.trimmed(edge, cut)), to_beat)
+}
+
 // The smallest cut to any one side that gets a price below `to_beat`. If that's none, any price
 // will do. Of two equal cuts, it takes the one that saves more.
 pub fn smallest_trim(cards: [RateCard], parcel: Parcel, to_beat: Usd?) -> Trim? {
   claim if result is some(trim) { keeps_its_promise(trim, cards, parcel, to_beat) }
-  claim every edge: Edge { none_is_smaller(result, cards, parcel, edge, to_beat) }
+  claim every edge: Edge { none_is_better(result, cards, parcel, edge, to_beat) }
 
   by_length = trim_edge(cards, parcel, :length, to_beat)
   by_width = trim_edge(cards, parcel, :width, to_beat)
@@ -44,8 +112,9 @@ spec fn keeps_its_promise(trim: Trim, cards: [RateCard], parcel: Parcel, to_beat
     and is_lower(trim.price, to_beat)
 }
 
-// If any cut to this edge would help, then a trim was found, and it's no larger.
-spec fn none_is_smaller(
+// If any cut to this edge would help, then a trim was found, and it's no larger. If the two are
+// equal, it's no dearer.
+spec fn none_is_better(
   found: Trim?,
   cards: [RateCard],
   parcel: Parcel,
@@ -53,9 +122,10 @@ spec fn none_is_smaller(
   to_beat: Usd?,
 ) -> Bool {
   every cut: Inches {
-    if 0 < cut < parcel.box.side(edge)
-        and is_lower(lowest_price(cards, parcel.trimmed(edge, cut)), to_beat) {
-      found is some(trim) and trim.cut <= cut
+    if gets_below(to_beat, cards, parcel, edge, cut) {
+      found is some(trim)
+        and trim.cut <= cut
+        and (trim.cut < cut or not gets_below(trim.price, cards, parcel, edge, cut))
     }
   }
 }
@@ -69,7 +139,7 @@ fn better(first: Trim?, second: Trim?) -> Trim? {
 // Halves the gap between a cut that's too small and one that's enough.
 fn trim_edge(cards: [RateCard], parcel: Parcel, edge: Edge, to_beat: Usd?) -> Trim? {
   claim if result is some(trim) { keeps_its_promise(trim, cards, parcel, to_beat) }
-  claim none_is_smaller(result, cards, parcel, edge, to_beat)
+  claim none_is_better(result, cards, parcel, edge, to_beat)
 
   side = parcel.box.side(edge)
   var too_small: Inches = 0, enough: Inches = side, found: Trim? = none
@@ -78,7 +148,8 @@ fn trim_edge(cards: [RateCard], parcel: Parcel, edge: Edge, to_beat: Usd?) -> Tr
       or not is_lower(lowest_price(cards, parcel.trimmed(edge, too_small)), to_beat)
     invariant enough == (found?.cut else side)
 
-    // Whatever has been found so far is a real trim.
+    // Whatever has been found so far is a real trim, to this edge.
+    invariant if found is some(trim) { trim.edge == edge }
     invariant if found is some(trim) { keeps_its_promise(trim, cards, parcel, to_beat) }
 
     cut = Inches.units((too_small + enough).units / 2)
