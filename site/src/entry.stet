@@ -74,8 +74,11 @@ pub fn Entry.problem(self, field: Field) -> Problem? {
 
 // Makes the cut in whichever field that edge was typed in, and leaves the others as they are.
 pub fn Entry.trimmed(self, edge: Edge, cut: Inches) -> Entry? {
+  require cut >= 0
+  claim never panics
+
   // What's left in the form reads as the very parcel that the trim was priced for.
-  claim if @parcel() is some(whole) and 0 <= cut < whole.box.side(edge) {
+  claim if @parcel() is some(whole) and cut < whole.box.side(edge) {
     result is some(after) and after.parcel() == whole.trimmed(edge, cut)
   }
 
@@ -85,7 +88,7 @@ pub fn Entry.trimmed(self, edge: Edge, cut: Inches) -> Entry? {
 
   side = (try @parcel()).box.side(edge)
   field = try side_fields.first_where(field => read_side(@get(field)) == side)
-  proof if 0 <= cut < side { side_reads_back(side - cut) }
+  proof if cut < side { side_reads_back(side - cut) }
   @with_text(field, plain(side - cut))
 }
 

@@ -1,11 +1,12 @@
 // Turns the trims that lower the bill into advice: what each saves, with whom, and why.
 import fields
 import ./carriers { Carrier }
-import ./measuring { measure }
-import ./parcel { Parcel }
-import ./pricing { ChargeKind, Quote, quote }
+import ./entry { Entry }
+import ./measuring { measure, really_fits }
+import ./parcel { Carton, Edge, Parcel }
+import ./pricing { ChargeKind, Quote, price, quote }
 import ./rate_card { RateCard }
-import ./rates { Rates }
+import ./rates { Rates, is_lower, lowest_price }
 import ./trimming { Trim, price_drops }
 import ./units { Inches, Usd, inches, pounds }
 
@@ -27,7 +28,66 @@ pub Offer is fields.Fields
 pub fn Offer.instruction(self) -> Text { "{inches(@trim.cut)} off the {inches(@side)} side" }
 
 pub fn find_offers(rates: Rates, parcel: Parcel) -> List<Offer> {
+  claim never panics
+  claim result.map(offer => offer.trim) == price_drops(rates.cards(), parcel)
+  claim every offer in result { is_true(offer, rates, parcel) }
+
   price_drops(rates.cards(), parcel).map(trim => offer_for(trim, rates, parcel))
+}
+
+// A seller who follows the offer's instruction gets all that it says.
+spec fn is_true(offer: Offer, rates: Rates, parcel: Parcel) -> Bool {
+  trim = offer.trim
+  if offer.side != parcel.box.side(trim.edge) or not 0 < trim.cut < offer.side { return false }
+  after = parcel.trimmed(trim.edge, trim.cut)
+  is_saving_right = match rates.bill(parcel) {
+    some(bill) => offer.saving is some(saving) and saving > 0 and trim.price + saving == bill
+    none => offer.saving is none
+  }
+
+  is_saving_right
+    and rates.bill(after) == trim.price
+    and rates.cheapest(after).first() == offer.carrier
+    and price(rates.card(offer.carrier), after) == trim.price
+    and really_fits(rates.card(offer.carrier), after)
+}
+
+// If any carrier would beat the bill for a box with one side cut down, the first offer cuts no
+// more than that. This is said without the code that makes a trim or searches for one.
+pub proof fn no_smaller_cut_helps(
+  rates: Rates,
+  parcel: Parcel,
+  carrier: Carrier,
+  box: Carton,
+  side: Inches,
+  cut: Inches,
+) {
+  require cut > 0 and box.is_cut_from(parcel.box, side, cut)
+  require is_lower(price(rates.card(carrier), Parcel { ..parcel, box }), rates.bill(parcel))
+  claim find_offers(rates, parcel).first() is some(offer) and offer.trim.cut <= cut
+
+  spec edge = if side == parcel.box.length {
+    Edge.length
+  } else if side == parcel.box.width {
+    Edge.width
+  } else {
+    Edge.height
+  }
+
+  prove cut < parcel.box.side(edge)
+  spec (cards, after) = (rates.cards(), parcel.trimmed(edge, cut))
+  prove after == Parcel { ..parcel, box }
+  prove is_lower(rates.bill(after), rates.bill(parcel))
+  prove is_lower(lowest_price(cards, after), lowest_price(cards, parcel))
+  prove price_drops(cards, parcel).first() is some(trim) and trim.cut <= cut
+}
+
+// From what's typed, through an offer's button, to the bill for what's then in the form.
+pub proof fn trying_an_offer_gets_its_price(rates: Rates, entry: Entry, offer: Offer) {
+  require entry.parcel() is some(parcel) and find_offers(rates, parcel).has(offer)
+  claim entry.trimmed(offer.trim.edge, offer.trim.cut) is some(tried)
+    and tried.parcel() is some(after)
+    and rates.bill(after) == offer.trim.price
 }
 
 fn offer_for(trim: Trim, rates: Rates, parcel: Parcel) -> Offer {
@@ -62,6 +122,10 @@ fn has(found: Quote, kind: ChargeKind) -> Bool { found.listed().any(charge => ch
 // The smallest trim may save pennies just short of one that escapes a fee. This finds the offer at
 // which the price falls furthest, unless that's the first or is too slight to mention.
 pub fn steepest_later(offers: [Offer]) -> Offer? {
+  claim if result is some(offer) {
+    any i in 1..offers.size { offers[i] == offer }
+  }
+
   var steepest: Offer? = none, to_beat = max((try offers.first()).saving else 0, notable_drop)
   for i in 1..offers.size {
     drop = offers[i - 1].trim.price - offers[i].trim.price

@@ -1,4 +1,4 @@
-import ./helpers { lamp, sized }
+import ./helpers { jackrabbit, lamp, magpie, sized }
 import ./rate_card { ZoneRate, Divisor, SizeRule }
 
 fn summary(offer: Offer) -> Text { "{offer.instruction()}: {offer.carrier.name} {offer.reason}" }
@@ -16,6 +16,42 @@ test "a deeper cut is pointed out only when the price falls further there" {
     == "1 in off the 9 in side: tortoise drops its girth fee and bills 7 lb less"
   expect steepest_later(find_offers(Rates {}, lamp)) is none
   expect steepest_later([]) is none
+}
+
+test "a reason names just what changes on the carrier's quote" {
+  expect reason(magpie, sized(43, 4, 4), sized(42, 4, 4)) == "now takes it"
+
+  // These are billed by their actual weight, before and after.
+  expect reason(magpie, sized(23, 13, 13, weight: 40), sized(22, 13, 13, weight: 40))
+    == "drops its length fee"
+  expect reason(magpie, sized(22, 14, 13, weight: 40), sized(22, 13, 13, weight: 40))
+    == "drops its girth fee"
+
+  // Both fees stay, and 35.5 pounds become 34.25.
+  expect reason(magpie, sized(30, 14, 14), sized(29, 14, 14)) == "bills 1.25 lb less"
+
+  // Length + girth goes from 107 inches to 105, and 75 pounds become 72.
+  expect reason(jackrabbit, sized(49, 15, 14), sized(47, 15, 14))
+    == "drops its length fee and drops its girth fee and bills 3 lb less"
+}
+
+// Which of these prices is pointed out, when they're offered in place of a $20 bill.
+fn pointed_out(prices: [Usd]) -> Usd? {
+  example = find_offers(Rates {}, lamp)[0]
+  offers = prices.map(lower => Offer {
+    ..example,
+    trim: Trim { ..example.trim, price: lower },
+    saving: 20 - lower,
+  })
+
+  steepest_later(offers)?.trim.price
+}
+
+test "a later fall has to beat a dollar, the first saving and each fall before it" {
+  expect pointed_out([19.90, 18.90]) is none and pointed_out([19.90, 18.89]) == 18.89
+  expect pointed_out([17, 14]) is none and pointed_out([17, 13.99]) == 13.99
+  expect pointed_out([19.90, 19.10, 18.30]) is none
+  expect pointed_out([19, 17, 14, 11, 9]) == 14
 }
 
 test "there's a reason when no trim helps" {
