@@ -1,8 +1,10 @@
 // What several of the tests share.
+import random { Rng }
 import test_tabs { BrowserTab }
 import ./carriers { Carrier }
 import ./parcel { Carton, Parcel, Zone }
-import ./units { Side, Weight }
+import ./rate_card { GirthStyle, MoneyRounding, RateCard, SideStep, SizeRule, WeightStep, ZoneRate }
+import ./units { Inches, Percent, Pounds, Side, Usd, Weight }
 
 pub const magpie = Carrier.magpie.standard_card()
 pub const jackrabbit = Carrier.jackrabbit.standard_card()
@@ -20,3 +22,44 @@ pub fn type_parcel(tab: BrowserTab, a: Str, b: Str, c: Str, weight: Str) {
   tab.type("Side C", c)
   tab.type("Weight", weight)
 }
+
+// Generated values lean to the ends of their ranges, which gives slivers and boxes that nobody
+// takes. This draws evenly from the sizes that people send.
+pub fn ordinary_parcel(edit rng: Rng) -> Parcel {
+  // Whole and half inches make equal cuts common.
+  step = one_of(edit rng, SideStep.all).size.units
+  sides = [44, 20, 14].map(most => Inches.units(rng.between(200, most * 100) / step * step))
+
+  // Most of these are light enough to be billed by size, so that trims help.
+  weight = Pounds.units(rng.between(10, 600))
+  sized(sides[0], sides[1], sides[2], weight: weight, zone: one_of(edit rng, Zone.all))
+}
+
+// Every field is drawn, with the fees' lines and the limits where ordinary parcels meet them.
+pub fn edited_card(edit rng: Rng) -> RateCard {
+  RateCard {
+    zones: Zone.all.map(_ => ZoneRate {
+      base: Usd.units(rng.below(1000)),
+      per_pound: Usd.units(rng.below(100)),
+    }),
+    fuel: Percent.units(rng.below(2000)),
+    divisor: rng.between(100, 300),
+    max_weight: Pounds(rng.between(1, 70)),
+    length: size_rule(edit rng, 20),
+    girth: size_rule(edit rng, 50),
+    girth_style: one_of(edit rng, GirthStyle.all),
+    side_step: one_of(edit rng, SideStep.all),
+    weight_step: one_of(edit rng, WeightStep.all),
+    money_rounding: one_of(edit rng, MoneyRounding.all),
+  }
+}
+
+fn size_rule(edit rng: Rng, usual: Inches) -> SizeRule {
+  SizeRule {
+    fee_over: Inches.units(rng.between(usual.units / 2, usual.units * 2)),
+    fee: Usd.units(rng.below(1000)),
+    limit: Inches.units(rng.between(usual.units, usual.units * 4)),
+  }
+}
+
+fn one_of<T: Copy>(edit rng: Rng, choices: [T]) -> T { choices[rng.below(choices.size)] }

@@ -1,4 +1,5 @@
-import ./helpers { jackrabbit, lamp, magpie, sized }
+import random
+import ./helpers { edited_card, jackrabbit, lamp, magpie, ordinary_parcel, sized }
 import ./rate_card { ZoneRate, Divisor, SizeRule }
 
 fn summary(offer: Offer) -> Text { "{offer.instruction()}: {offer.carrier.name} {offer.reason}" }
@@ -76,4 +77,29 @@ test "every offer saves something and has a reason, however a card is edited" (
     expect not offer.reason.is_empty()
     if offer.saving is some(saving) { expect saving > 0 }
   }
+}
+
+test "a reason is true of the carrier that's named, for an ordinary box at any rates" (seed: Int) {
+  var rng = random.new(seed), rates = Rates {}
+  for carrier in Carrier.all { rates.set_card(carrier, edited_card(edit rng)) }
+  parcel = ordinary_parcel(edit rng)
+  for offer in find_offers(rates, parcel) {
+    card = rates.card(offer.carrier)
+    if price(card, parcel) is none {
+      expect offer.reason == "now takes it"
+      continue
+    }
+
+    before = measure(card, parcel)
+    after = measure(card, parcel.trimmed(offer.trim.edge, offer.trim.cut))
+    expect not offer.reason.is_empty()
+    expect offer.reason.contains("length fee")
+      == escapes(card.length, before.box.length, after.box.length)
+    expect offer.reason.contains("girth fee") == escapes(card.girth, before.girth, after.girth)
+    expect offer.reason.contains("lb less") == (after.billable < before.billable)
+  }
+}
+
+fn escapes(rule: SizeRule, before: Inches, after: Inches) -> Bool {
+  rule.fee > 0 and after <= rule.fee_over < before
 }

@@ -1,4 +1,5 @@
-import ./helpers { jackrabbit, lamp, magpie, sized, tortoise }
+import random
+import ./helpers { edited_card, jackrabbit, lamp, magpie, ordinary_parcel, sized, tortoise }
 import ./parcel { Zone }
 import ./pricing { price }
 import ./units { Pounds }
@@ -32,21 +33,35 @@ test "no trim helps a parcel that's billed or refused by its actual weight" {
   expect price_drops(all_cards, sized(0.01, 0.01, 0.01)).is_empty()
 }
 
-// Tries every cut in turn, with none of the search's code.
-fn drops_by_trying_all(cards: [RateCard], parcel: Parcel) -> List<(Inches, Usd)> {
-  var drops = List<(Inches, Usd)>(), best = cards.filter_map(card => price(card, parcel)).min()
+// Tries every cut in turn, with none of the code that searches or trims.
+fn drops_by_trying_all(cards: [RateCard], parcel: Parcel) -> List<Trim> {
+  var drops = List<Trim>(), best = cards.filter_map(card => price(card, parcel)).min()
   for hundredths in 1..parcel.box.length.units {
     cut = Inches.units(hundredths)
-    if drops.first() is some((smallest, _)) and cut > smallest + 3 { break }
-    boxes =
-      Edge.all.filter(edge => cut < parcel.box.side(edge)).map(edge => parcel.trimmed(edge, cut))
-    lowest = boxes.flat_map(box => cards.filter_map(card => price(card, box))).min() else continue
-    if best is some(so_far) and so_far <= lowest { continue }
-    drops.push((cut, lowest))
-    best = lowest
+    if drops.first() is some(smallest) and cut > smallest.cut + 3 { break }
+    lowest = ways_to_cut(cards, parcel, cut).min_by(trim => trim.price) else continue
+    if best is some(so_far) and so_far <= lowest.price { continue }
+    drops.push(lowest)
+    best = lowest.price
   }
 
   drops
+}
+
+// Each carrier's price for this cut to each side, with the longest side first.
+fn ways_to_cut(cards: [RateCard], parcel: Parcel, cut: Inches) -> List<Trim> {
+  var trims = List<Trim>()
+  for i, edge in [Edge.length, :width, :height] {
+    var sides = [parcel.box.length, parcel.box.width, parcel.box.height]
+    if cut >= sides[i] { continue }
+    sides[i] -= cut
+    smaller = sized(sides[0], sides[1], sides[2], weight: parcel.weight, zone: parcel.zone)
+    for card in cards {
+      if price(card, smaller) is some(total) { trims.push(Trim { edge, cut, price: total }) }
+    }
+  }
+
+  trims
 }
 
 // These go a little past the largest limits, and keep the slow search short.
@@ -61,6 +76,35 @@ test "the search finds what trying every cut does" (
   zone: Zone,
 ) {
   parcel = sized(a, b, c, weight: weight, zone: zone)
-  expect price_drops(all_cards, parcel).map(trim => (trim.cut, trim.price))
-    == drops_by_trying_all(all_cards, parcel)
+  expect price_drops(all_cards, parcel) == drops_by_trying_all(all_cards, parcel)
+}
+
+fn ordinary_case(seed: Int, is_edited: Bool) -> (List<RateCard>, Parcel) {
+  var rng = random.new(seed)
+  cards = all_cards.map(standard => if is_edited { edited_card(edit rng) } else { standard })
+  (cards, ordinary_parcel(edit rng))
+}
+
+test "the two searches agree on ordinary boxes, at standard and edited rates" (
+  seed: Int,
+  is_edited: Bool,
+) {
+  (cards, parcel) = ordinary_case(seed, is_edited)
+  expect price_drops(cards, parcel) == drops_by_trying_all(cards, parcel)
+}
+
+test "those cases mostly have rival carriers and several drops, and cut every side" {
+  is_edited = each(false, true)
+  var contested = List<List<Trim>>()
+  for seed in 0..200 {
+    (cards, parcel) = ordinary_case(seed, is_edited)
+    drops = price_drops(cards, parcel)
+    takers = cards.count(card => price(card, parcel) is not none)
+    if takers > 1 and drops.size > 1 { contested.push(drops) }
+  }
+
+  expect contested.size >= 100
+  for edge in Edge.all {
+    expect contested.count(drops => drops.any(trim => trim.edge == edge)) >= 20
+  }
 }
