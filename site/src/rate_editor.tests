@@ -54,6 +54,45 @@ test "each field changes the part of the card that it names" {
   expect prices(tab) == standard_prices
 }
 
+test "a new girth fee is charged, and only to a parcel that's over its line" {
+  tab = open_tab("/")
+  tab.click("Duvet")
+  expect prices(tab)[0] == "$30.21"
+  tab.click(edit_magpie)
+  tab.type("Girth fee ($)", "2.35")
+
+  // Its girth is 53 inches. 5.10 + 16.81 + 2.35, and 1.09 for fuel.
+  expect tab.is_visible("Your parcel would cost $25.35.")
+  tab.click("Save rates")
+  expect tab.texts(css("[data-carrier=magpie] dt"))[2] == "Girth fee over 52 in"
+  expect tab.texts(css("[data-carrier=magpie] dd"))
+    == ["$5.10", "$16.81", "$2.35", "$1.09", "$25.35"]
+
+  tab.click("Desk lamp")
+  expect prices(tab) == standard_prices
+}
+
+test "each zone's two rates are saved for that zone, and for that carrier alone" {
+  tab = open_tab("/")
+  tab.click("Edit rates for Jackrabbit Express")
+  for number in 1..=5 {
+    tab.type("Zone {number} base ($)", "2{number}")
+    tab.type("Zone {number} per lb ($)", "{number}")
+  }
+
+  tab.click("Save rates")
+  tab.reload()
+
+  // The lamp is billed as 19 pounds, so it's 23 + 57, and 9.80 for fuel.
+  expect prices(tab) == ["$23.26", "$89.80", "$25.50"]
+  for i, zone in Zone.all {
+    number = i + 1
+    tab.type("Destination", "Zone {number}: {zone.label}")
+    expect tab.texts(css("[data-carrier=jackrabbit] dd"))[..2]
+      == ["$2{number}.00", "${19 * number}.00"]
+  }
+}
+
 test "a card with a mistake can't be saved, and Escape drops it" {
   tab = open_tab("/")
   for (field, text) in [
