@@ -1,4 +1,5 @@
 import test_tabs { css, open_tab }
+import ./helpers { type_parcel }
 
 with test_tabs
 
@@ -42,6 +43,23 @@ test "trying a row goes back up to the new bill" {
   tab.click("Try 0.7 in off the 22.2 in side")
   expect tab.value("Side A") == "21.5" and tab.texts(css(".bill")) == ["$18.12"]
   expect tab.is_focused(css("#verdict"))
+}
+
+test "each row's button gets that row's bill and carrier, where the carrier changes on the way" {
+  tab = open_tab("/")
+  type_parcel(tab, "8", "23.2", "14", "4.2")
+  cells = tab.texts(css("tbody td"))
+
+  // Jackrabbit is cheapest until the box is out of Magpie's length fee.
+  expect (cells[1], cells[cells.size - 4]) == ("Jackrabbit Express", "Magpie Post")
+  expect tab.attribute(css(".staircase circle:first-of-type"), "data-carrier") == "jackrabbit"
+  expect tab.attribute(css(".staircase circle:last-of-type"), "data-carrier") == "magpie"
+  for row in cells.chunks(5) {
+    [instruction, carrier, bill, ..] = row else panic("a row has five cells")
+    tab.click("Try {instruction}")
+    expect tab.texts(css(".bill, .winner")) == [bill, carrier]
+    tab.click("Undo trims")
+  }
 }
 
 test "a new box starts at the first page of its trims" {

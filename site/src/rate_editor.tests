@@ -93,6 +93,32 @@ test "each zone's two rates are saved for that zone, and for that carrier alone"
   }
 }
 
+test "the trims, their chart and the price before them all follow edited rates" {
+  tab = open_tab("/")
+  change(tab, :magpie, "Zone 3 base ($)", "3.10")
+
+  // 3.10 + 12.66 + 4.50 comes to $21.17 with fuel, and 3.10 + 12.45 to $16.25.
+  expect tab.texts(css(".headline")) == ["Take 0.2 in off the 22.2 in side and save $4.92."]
+  expect tab.texts(css(".own-trim"))[0] == "$16.25 with 0.2 in off the 22.2 in side"
+  expect tab.texts(css(".staircase .price"))[0] == "$21.17"
+  tab.click("Try this trim")
+  expect tab.texts(css(".bill, .so-far span")) == ["$16.25", "It was $21.17 at 22.2 × 14 × 8 in."]
+}
+
+test "the reason that no trim helps follows edited rates" {
+  tab = open_tab("/")
+  tab.type("Weight", "250")
+  expect tab.is_visible("It's too heavy for every carrier. Try splitting it in two.")
+  change(tab, :tortoise, "Weight limit (lb)", "250")
+  expect tab.is_visible("You're already paying for its actual weight, and not for air.")
+
+  // 20 × 16 × 10 / 640 is exactly the duvet's 5 pounds.
+  tab.click("Duvet")
+  tab.type("Side C", "10")
+  change(tab, :magpie, "Cubic inches per pound", "640")
+  expect tab.is_visible("You're already paying for its actual weight, and not for air.")
+}
+
 test "a card with a mistake can't be saved, and Escape drops it" {
   tab = open_tab("/")
   for (field, text) in [
@@ -125,12 +151,14 @@ test "carriers that tie are both named" {
 
 test "the standard rates can be put back" {
   tab = open_tab("/")
-  change(tab, :magpie, "Fuel surcharge (%)", "50")
-  tab.click(edit_magpie)
-  tab.type("Girth fee ($)", "oops")
-  tab.click("Fill in standard rates")
-  tab.click("Save rates")
-  expect prices(tab) == standard_prices and tab.count(css("dialog, .badge")) == 0
+  for carrier in Carrier.all {
+    change(tab, carrier, "Fuel surcharge (%)", "50")
+    tab.click("Edit rates for {carrier.title}")
+    tab.type("Girth fee ($)", "oops")
+    tab.click("Fill in standard rates")
+    tab.click("Save rates")
+    expect prices(tab) == standard_prices and tab.count(css("dialog, .badge")) == 0
+  }
 }
 
 test "tabs that edit at the same time keep each other's changes" {
