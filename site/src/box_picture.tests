@@ -5,6 +5,10 @@ with test_tabs
 test "the picture labels each side, and marks the one to trim" {
   tab = open_tab("/")
   expect tab.texts(css("[data-edge] tspan")) == ["22.2 in", "→ 22", "14 in", "8 in"]
+  past_22 = Block { from: Spot(22.0, 0.0, 0.0), to: Spot(22.2, 14.0, 8.0) }
+  expect tab.attribute(css(".offcut [data-face=top]"), "points")
+    == Camera(Carton(22.2, 14, 8)).outline(past_22, :top)
+
   tab.click("Try this trim")
   expect tab.texts(css("[data-edge] tspan")) == ["22 in", "14 in", "8 in", "→ 7.5"]
 

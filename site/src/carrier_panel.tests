@@ -16,6 +16,18 @@ test "the working goes from the sides to the billable weight" {
     == ["22.5 × 14 × 8 in", "23 × 14 × 8 in", "22.2 × 14 × 8 in"]
   expect tab.texts(css(".greater .figure")) == ["15.19 lb", "18.54 lb", "11.06 lb"]
   expect tab.texts(css(".billable")) == ["15.25 lb billable", "19 lb billable", "11.5 lb billable"]
+  expect tab.texts(css("[data-carrier=magpie] h4")) == [
+    "Take each side up to the half inch",
+    "Divide 2520 cubic inches by 166",
+    "Round the greater up to the quarter pound",
+    "Round each charge to the nearest cent",
+  ]
+  expect tab.texts(css("[data-carrier=jackrabbit] h4")) == [
+    "Take each side up to the inch",
+    "Divide 2576 cubic inches by 139",
+    "Round the greater up to the pound",
+    "Round each charge up to the cent",
+  ]
   expect tab.texts(css("[data-carrier=tortoise] h4")) == [
     "Take each side as measured",
     "Divide 2486.4 cubic inches by 225",
@@ -60,6 +72,19 @@ test "a receipt with all six lines has each amount beside its name" {
     "Rounding of the total", "$0.02",
     "Total", "$90.50",
   ]
+}
+
+test "a total that's rounded below its lines lists a cent off" {
+  tab = open_tab("/")
+  type_parcel(tab, "4", "4", "4", "1.5")
+  tab.click("Edit rates for Magpie Post")
+  tab.type("Fuel surcharge (%)", "8")
+  tab.type("3. Money", "only the total, to the nearest cent")
+  tab.click("Save rates")
+
+  // 6.345 × 1.08 = 6.8526.
+  expect tab.texts(css("[data-carrier=magpie] dd"))
+    == ["$5.10", "$1.25", "$0.51", "−$0.01", "$6.85"]
 }
 
 fn cents(shown: Str) -> Int {

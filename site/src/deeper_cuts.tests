@@ -38,6 +38,15 @@ test "a refused parcel's line starts at the trim that makes it fit" {
   expect tab.texts(css("tbody .saving"))[0] == "–"
 }
 
+test "a refused parcel with just one trim has a level line" {
+  tab = open_tab("/")
+  type_parcel(tab, "109", "4", "4", "100")
+
+  // 18 + 49 + 12 is 85.1225 with fuel, from a quarter of the way across.
+  expect tab.texts(css(".staircase .price")) == ["$85.15"]
+  expect tab.attribute(css(".staircase polyline"), "points") == "132,196 342,196"
+}
+
 test "trying a row goes back up to the new bill" {
   tab = open_tab("/")
   tab.click("Try 0.7 in off the 22.2 in side")

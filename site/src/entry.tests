@@ -7,6 +7,7 @@ expect typed.parcel() == lamp
 test "numbers are read as people type them" {
   expect read_side(" 12 ") == 12 and read_side("12.") == 12
   expect read_side(".5") == 0.5 and read_side("12,25") == 12.25
+  expect read_weight(" 4,2 ") == 4.2
   expect read_side("0.01") == 0.01 and read_weight("999") == 999
 }
 

@@ -1,4 +1,5 @@
 import ./helpers { jackrabbit, lamp, magpie, sized, tortoise }
+import ./parcel { Zone }
 import ./rate_card { ZoneRate }
 
 // The base, weight, length, girth, fuel and rounding lines, and then the total.
@@ -16,6 +17,16 @@ test "the lamp's quotes match those worked out by hand" {
 
   // 11.5 × 0.49 = 5.635, and 23.635 × 1.0775 = 25.4667.
   expect figures(tortoise, lamp) == [18, 5.64, 0, 0, 1.83, 0.03, 25.50]
+}
+
+fn lamp_by_zone(card: RateCard) -> List<Usd> {
+  Zone.all.filter_map(zone => price(card, Parcel { ..lamp, zone }))
+}
+
+test "each standard card has its own price for the lamp in each zone" {
+  expect lamp_by_zone(magpie) == [17.54, 20.08, 23.26, 29.04, 37.45]
+  expect lamp_by_zone(jackrabbit) == [14.75, 17.72, 22.07, 26.87, 45.07]
+  expect lamp_by_zone(tortoise) == [19.80, 22.40, 25.50, 30.45, 46.30]
 }
 
 test "a fee starts just over its line" {

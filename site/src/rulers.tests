@@ -16,6 +16,10 @@ test "each ruler gives the size, its margin and its lines" {
     == ["0.5 in into fee", "8 in to spare", "35.8 lb to spare"]
   expect tab.texts(css("[data-carrier=magpie] .legend span"))
     == ["$4.50 over 22 in", "Limit 42 in", "$7.00 over 52 in", "Limit 72 in", "Limit 40 lb"]
+  expect tab.texts(css("[data-carrier=jackrabbit] .legend span"))
+    == ["$16.00 over 48 in", "Limit 84 in", "$22.00 over 105 in", "Limit 130 in", "Limit 70 lb"]
+  expect tab.texts(css("[data-carrier=tortoise] .legend span"))
+    == ["$12.00 over 60 in", "Limit 108 in", "$28.00 over 130 in", "Limit 165 in", "Limit 150 lb"]
   expect tab.texts(css("[data-carrier=jackrabbit] .size"))[1] == "Length + girth 67 in"
   expect tab.texts(css("[data-tone=fee] .size")) == ["Length 22.5 in"]
   expect tab.count(css("[data-carrier=jackrabbit] [data-limit=girth] .piece")) == 5

@@ -26,3 +26,8 @@ pub fn dollars(amount: Usd) -> Text {
 
 expect [inches(100), inches(22.2), inches(0.05)] == ["100 in", "22.2 in", "0.05 in"]
 expect [dollars(0), dollars(1234.5), dollars(-0.01)] == ["$0.00", "$1,234.50", "−$0.01"]
+
+test "an amount of money is shown to the cent" (cents: i32) {
+  shown = dollars(Usd.units(cents))
+  expect shown.replace("$", "").replace(",", "").replace("−", "-") == Usd.units(cents).text()
+}
