@@ -74,6 +74,7 @@ pub proof fn no_smaller_cut_helps(
     Edge.height
   }
 
+  // That box is one of those that the search covers, and it lowers the bill.
   prove cut < parcel.box.side(edge)
   spec (cards, after) = (rates.cards(), parcel.trimmed(edge, cut))
   prove after == Parcel { ..parcel, box }

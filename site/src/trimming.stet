@@ -149,8 +149,9 @@ fn trim_edge(cards: [RateCard], parcel: Parcel, edge: Edge, to_beat: Usd?) -> Tr
     invariant enough == (found?.cut else side)
 
     // Whatever has been found so far is a real trim, to this edge.
-    invariant if found is some(trim) { trim.edge == edge }
-    invariant if found is some(trim) { keeps_its_promise(trim, cards, parcel, to_beat) }
+    invariant if found is some(trim) {
+      trim.edge == edge and keeps_its_promise(trim, cards, parcel, to_beat)
+    }
 
     cut = Inches.units((too_small + enough).units / 2)
     if lowest_price(cards, parcel.trimmed(edge, cut)) is some(price) and is_lower(price, to_beat) {
