@@ -25,27 +25,37 @@ The brief left these open:
 - Size fees and limits go by the carrier's rounded sides, and the weight limit by the actual weight. A size that's exactly on a line isn't over it.
 - Half a cent rounds up. A carrier that rounds only its total shows its lines to the nearest cent, and lists the difference as "Rounding".
 - "The bill" is the lowest of the three prices, so a trim may lower it by changing carriers. Each carrier's own smallest trim is shown too. If nobody takes a parcel, the trim is the smallest that makes it fit.
-- Of two equal cuts, the one that saves more is offered. Carriers that tie are all named cheapest, though a trim names only the first.
+- Of two equal cuts, the one that saves more is offered, and if they save the same, the one to the longer side. Carriers that tie are all named cheapest, though a trim names only the first.
 - Sides and weights run from 0.01 to 999, in hundredths. The page doesn't know what's in the box, so it may offer a trim that the goods won't allow.
 
 ## What's proved
 
-These hold for every parcel and every rate card that can be entered. The files are in site/src.
+These hold for every parcel and every rate card that can be entered. They're about the figures that are handed to the page, and stop short of drawing them. The files are in site/src.
 
-- **The order of the sides never changes a price.** Any order of the three fields is read as the same parcel (entry.stet, parcel.stet).
-- **A carrier whose limits are exceeded is never named cheapest.** A carrier has a price just when the rounded parcel is within its limits, and rounding never lets a larger one through. Those named are exactly the ones with the lowest price (measuring.stet, rates.stet).
-- **Each quote equals its listed charges to the cent,** and its total is what the carrier's stated order of rounding gives. No price is negative. The rounding line is between −1 and 5 cents, and is nothing for a carrier that rounds each charge (pricing.stet, against stated_price.stet).
-- **The billable weight** is the first of the carrier's steps that covers both the actual weight and the size (measuring.stet).
+- **The order of the sides never changes a price.** Any order of the three fields is read as the same parcel. There's a parcel just when no field has a complaint, and it has the numbers that were read from the fields (entry.stet, parcel.stet).
+- **A carrier whose limits are exceeded is never named cheapest.** A carrier has a price just when the rounded parcel is within its limits, and rounding never lets a larger one through. Length, girth and weight each count as a reason for refusal just when that limit is passed. Those named cheapest are exactly the ones with the lowest price (measuring.stet, rates.stet).
+- **Each quote equals its listed charges to the cent,** and its total is what the carrier's stated order of rounding gives. The base, the weight charge, each fee and the fuel have the amount that the card states for that name, and only a line that comes to nothing is left out. The rounding line is between −1 and 5 cents, and is nothing for a carrier that rounds each charge. No price is negative (pricing.stet, against stated_price.stet).
+- **The billable weight** is the first of the carrier's steps that covers both the actual weight and the size. The weight "By size" is the rounded box's volume over the divisor, up to the hundredth of a pound (measuring.stet).
 - **A smaller box never costs more,** and is never refused where a larger one is taken (shrinking.stet).
-- **The trim is the smallest.** It gets the lower price that it promises, no smaller cut to any side would lower the bill, and there's none only when no cut would (trimming.stet).
+- **The trim is the smallest.** No smaller cut to any side would lower the bill, no equal cut would lower it further, and there's none only when no cut would help (trimming.stet, offers.stet).
+- **Every trim that's offered is true,** the deeper ones too. It cuts the side that it names and changes nothing else. Its price is the bill for that box, its carrier takes the box at that price, and its saving is the fall from today's bill (parcel.stet, offers.stet).
+- **No deeper trim is left out.** Each is deeper and cheaper than the one before. Any cut that lowers the bill, up to 3 inches past the smallest, is matched by an offer that's no deeper and no dearer. The search always ends, and never panics (trimming.stet, offers.stet).
+- **Trying a trim gets the price that was promised.** It rewrites one side's field, and the form then reads as the very parcel that was priced (entry.stet, proofs/entry.stet, offers.stet).
+- **Changing one carrier's card leaves the others alone** (rates.stet).
 
 ## What's only tested
 
-- All that the page shows, including the receipts, rulers, box, chart and wording. Page tests compare these with figures worked out by hand.
-- The amount on each line of a receipt, as opposed to their sum, and the weight that's shown as "By size".
-- Reading numbers from text, that a trim is made to the side that it names, and the saving and reason that are given for it.
-- The deeper trims and the choice between equal cuts, which are compared with a search that tries every cut.
+- All that the page shows, including the receipts, rulers, box, chart and wording, and the label that's printed for each charge. Page tests compare these with figures worked out by hand.
+- That the page passes the current parcel and the edited rates to the proved code, and that each button tries its own trim. A carrier's own trim comes from the proved search, but the page sets that up and names its side. The length and girth rulers judge their own margins.
+- Reading numbers as people type them, and writing out money. Only a side that a trim has written is proved to read back.
+- The reason that's given for a trim, or for there being none, and which of the deeper trims is pointed out.
+- The reach of 3 inches, and which side is cut when two cuts save the same. The whole list of trims is compared with a search that tries every cut, on extreme boxes at the standard rates and on ordinary boxes at standard and edited ones.
+- The figures on the three standard cards.
 - Editing and saving rates, also in two tabs at once, and the address.
+
+## What's checked as it runs
+
+A side, a weight and each number on a rate card are checked against their ranges when they're typed, or read from the address or from storage. The proofs start from those ranges.
 
 ## Stet's parts
 
