@@ -27,3 +27,12 @@ test "a link that's cut short asks for the rest" {
   expect tab.texts(css(".advice")) == ["Weight is needed."]
   expect tab.count(css(".results.stale")) == 1
 }
+
+test "a link that's cut short in its zone isn't priced for some other zone" {
+  tab = open_tab("/?a=5&b=6&c=4&lb=2&zone=remo")
+  expect tab.texts(css(".results:not(.stale) .bill")) == []
+  expect tab.texts(css(".advice")) == ["Destination is needed."]
+
+  tab.type("Destination", "Zone 5: Islands and outposts")
+  expect tab.texts(css(".results:not(.stale) .bill, .advice")) == ["$11.01"]
+}
