@@ -1,4 +1,4 @@
-import test_tabs { css, open_tab, wait }
+import test_tabs { BrowserTab, css, open_tab, wait }
 import ./helpers { type_parcel }
 
 with test_tabs
@@ -35,4 +35,26 @@ test "a link that's cut short in its zone isn't priced for some other zone" {
 
   tab.type("Destination", "Zone 5: Islands and outposts")
   expect tab.texts(css(".results:not(.stale) .bill, .advice")) == ["$11.01"]
+}
+
+const link_parts: List<Text> = ["a=25", "b=16", "c=14", "lb=32", "zone=remote"]
+
+fn form_values(tab: BrowserTab) -> List<Text> {
+  ["Side A", "Side B", "Side C", "Weight", "Destination"].map(field => tab.value(field))
+}
+
+test "a link is priced only when all of it has arrived" {
+  whole = link_parts.join("&")
+  size = each(1..=whole.size)
+  tab = open_tab("/?{whole.first_bytes(size)}")
+  expect (tab.count(css(".results.stale")) == 0) == (size == whole.size)
+}
+
+test "a link that has lost any one part keeps the others, and asks for just that one" {
+  lost = each(0..link_parts.size)
+  tab = open_tab("/?{link_parts.filter(part => part != link_parts[lost]).join("&")}")
+  var kept: List<Text> = ["25", "16", "14", "32", "remote"]
+  kept[lost] = ""
+  expect form_values(tab) == kept
+  expect tab.count(css(".advice")) == 1 and tab.count(css(".results.stale")) == 1
 }
