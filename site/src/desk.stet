@@ -44,13 +44,15 @@ pub fn try_trim(trim: Trim) {
   @untrimmed = original
 }
 
+// Whatever a link has lost is left blank, so that the form asks for it.
 fn entry_in_address() -> Entry? {
+  if ["a", "b", "c", "lb", "zone"].all(name => router.query(name) is none) { return none }
   Entry {
-    a: try router.query("a"),
+    a: router.query("a") else "",
     b: router.query("b") else "",
     c: router.query("c") else "",
     weight: router.query("lb") else "",
-    zone: Zone.from_name(router.query("zone") else "") else first_example.zone,
+    zone: Zone.from_name(router.query("zone") else ""),
   }
 }
 
@@ -61,7 +63,6 @@ task keep_address {
   // Some browsers limit how often an address may change, so this waits for a pause in the typing.
   await sleep(300ms)
   if @entry == (entry_in_address() else first_example) { return }
-  router.replace(
-    "?a={@entry.a}&b={@entry.b}&c={@entry.c}&lb={@entry.weight}&zone={@entry.zone.name}"
-  )
+  zone = @entry.zone?.name else ""
+  router.replace("?a={@entry.a}&b={@entry.b}&c={@entry.c}&lb={@entry.weight}&zone={zone}")
 }

@@ -24,7 +24,7 @@ test "a half-filled form outlasts a reload as it was" {
 
 test "a link that's cut short asks for the rest" {
   tab = open_tab("/?a=5&b=6&c=4")
-  expect tab.texts(css(".advice")) == ["Weight is needed."]
+  expect tab.texts(css(".advice")) == ["Weight is needed.", "Destination is needed."]
   expect tab.count(css(".results.stale")) == 1
 }
 
@@ -57,4 +57,18 @@ test "a link that has lost any one part keeps the others, and asks for just that
   kept[lost] = ""
   expect form_values(tab) == kept
   expect tab.count(css(".advice")) == 1 and tab.count(css(".results.stale")) == 1
+}
+
+test "a lost zone is still asked for after typing and a reload, and an example brings its own" {
+  tab = open_tab("/?a=5&b=6&c=4")
+  tab.type("Weight", "2")
+  wait(1s)
+  tab.reload()
+  expect form_values(tab) == ["5", "6", "4", "2", ""]
+  tab.click("Desk lamp")
+  expect tab.texts(css(".results:not(.stale) .bill, .advice")) == ["$22.07"]
+}
+
+test "a link with nothing about a parcel opens on the example" {
+  expect form_values(open_tab("/?from=newsletter")) == ["22.2", "14", "8", "4.2", "midway"]
 }

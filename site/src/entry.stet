@@ -19,7 +19,8 @@ pub table Problem | advice: Str {
   out_of_range    | "has to be from 0.01 to 999."
 }
 
-pub data Entry { a: Text, b: Text, c: Text, weight: Text, zone: Zone = :midway }
+// The zone is none if the entry came from a link that had lost it.
+pub data Entry { a: Text, b: Text, c: Text, weight: Text, zone: Zone? = :midway }
 
 pub fn Entry.get(self, field: Field) -> Text {
   match field {
@@ -41,7 +42,8 @@ pub fn Entry.with_text(self, field: Field, text: Str) -> Entry {
 
 pub fn Entry.parcel(self) -> Parcel? {
   // There's a parcel just when the form has no complaint, and it has the numbers that were typed.
-  claim (result is not none) == Field.all.all(field => @problem(field) is none)
+  claim (result is not none)
+    == (Field.all.all(field => @problem(field) is none) and @zone is not none)
   claim if result is some(parcel) {
     (read_side(@a), read_side(@b), read_side(@c)) is (some(a), some(b), some(c))
       and parcel.box.has_sides(a, b, c)
@@ -50,7 +52,7 @@ pub fn Entry.parcel(self) -> Parcel? {
   }
 
   box = Carton(try read_side(@a), try read_side(@b), try read_side(@c))
-  Parcel { box, weight: try read_weight(@weight), zone: @zone }
+  Parcel { box, weight: try read_weight(@weight), zone: try @zone }
 }
 
 // These two swaps, one after another, give all six orders.

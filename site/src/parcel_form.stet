@@ -18,15 +18,30 @@ pub view ParcelForm() {
       <NumberField field={:weight}/>
       <Advice field={:weight}/>
     </div>
-    <label class="part">
-      "Destination"
-      <select value={desk.entry.zone} on.change={desk.enter(Entry { ..desk.entry, zone: value })}>
-        for zone in Zone.all {
-          <option value={zone.name}>"Zone {zone.number()}: {zone.label}"</option>
-        }
-      </select>
-    </label>
+    <div class="part"><ZoneField/></div>
   </section>
+}
+
+view ZoneField() {
+  live is_missing = desk.entry.zone is none
+
+  <label>
+    "Destination"
+    <select
+      aria-invalid={@is_missing}
+      aria-describedby="advice-zone"
+      value={desk.entry.zone}
+      on.change={desk.enter(Entry { ..desk.entry, zone: value })}
+    >
+      if @is_missing { <option value="">"Choose a zone"</option> }
+      for zone in Zone.all {
+        <option value={zone.name}>"Zone {zone.number()}: {zone.label}"</option>
+      }
+    </select>
+  </label>
+  if @is_missing {
+    <small id="advice-zone" class="advice" role="alert">"Destination is needed."</small>
+  }
 }
 
 view NumberField(field: Field) {
@@ -58,7 +73,7 @@ pub view Samples() {
   <section class="samples" aria-label="Examples">
     <h2 class="eyebrow">"Or try one"</h2>
     for sample in Sample.all {
-      example = Entry { ..sample.entry(), zone: desk.entry.zone }
+      example = Entry { ..sample.entry(), zone: desk.entry.zone else sample.entry().zone }
       <button class="small" aria-pressed={example == desk.entry} on.click={desk.enter(example)}>
         {sample.label}
       </button>
