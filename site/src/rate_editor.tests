@@ -184,3 +184,11 @@ test "a saved card that breaks the rules is set aside, with a warning" {
   expect prices(tab) == standard_prices
   expect tab.is_visible("Your saved rates couldn't be read, so these are the standard ones.")
 }
+
+test "a reload doesn't drop a half-edited card without asking" {
+  tab = open_tab("/")
+  tab.click(edit_magpie)
+  tab.type("Length fee ($)", "0")
+  tab.reload()
+  expect tab.browser_messages() == ["Leave site?"]
+}
