@@ -192,3 +192,29 @@ test "a reload doesn't drop a half-edited card without asking" {
   tab.reload()
   expect tab.browser_messages() == ["Leave site?"]
 }
+
+type Edit = nothing | number | mistake | choice | standard_rates
+type WayOut = reload | other_address | escape
+
+test "every way out but Cancel and Save asks first, just when there's an edit to lose" {
+  (made, way_out) = (each(Edit.all), each(WayOut.all))
+  tab = open_tab("/")
+  change(tab, :magpie, "Fuel surcharge (%)", "0")
+  tab.click(edit_magpie)
+  match made {
+    :nothing => {}
+    :number => tab.type("Zone 5 base ($)", "1")
+    :mistake => tab.type("Girth fee ($)", "x")
+    :choice => tab.type("1. Sides", "as measured")
+    :standard_rates => tab.click("Fill in standard rates")
+  }
+
+  match way_out {
+    :reload => tab.reload()
+    :other_address => tab.visit("/?a=5")
+    :escape => tab.press("escape")
+  }
+
+  was_asked = tab.browser_messages() == ["Leave site?"] or tab.is_visible("Discard your changes?")
+  expect was_asked == (made is not :nothing)
+}
