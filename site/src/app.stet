@@ -1,3 +1,4 @@
+import widgets/dialog
 import ./carrier_panel { CarrierPanels }
 import ./deeper_cuts { DeeperCuts }
 import ./desk
@@ -40,4 +41,5 @@ view Page() {
       "The carriers and their rates are invented. Rates that you edit stay in this browser."
     </footer>
   </main>
+  <dialog.ConfirmDialog/>
 }

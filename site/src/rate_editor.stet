@@ -2,6 +2,7 @@
 import calls
 import editing { Draft }
 import form_state
+import router
 import widgets/dialog
 import ./carriers { Carrier }
 import ./desk
@@ -10,8 +11,34 @@ import ./pricing { price }
 import ./rate_card { GirthStyle, MoneyRounding, RateCard, SideStep, SizeRule, WeightStep }
 import ./units { dollars }
 
+const discard_question = "Discard your changes?"
+
 pub view RateEditor(carrier: Carrier, on.close) {
   var draft = Draft.of(desk.rates.card(carrier))
+  live is_unsaved = form_state.is_dirty("rate-card")
+
+  task ask_before_leaving {
+    run while @is_unsaved
+
+    await router.ask_before_leaving(discard_question)
+  }
+
+  // Escape, and Android's Back button, are easier to press by mistake than Cancel is.
+  action dismiss() {
+    skip if running
+
+    if @is_unsaved {
+      is_sure = await dialog.confirm(
+        discard_question,
+        accept: "Discard",
+        decline: "Keep editing",
+        is_destructive: true,
+      )
+      if not is_sure { return }
+    }
+
+    await on.close()
+  }
 
   fn save(card: calls.Edit<RateCard>) {
     desk.save_card(carrier, form_state.typed(card))
@@ -22,9 +49,10 @@ pub view RateEditor(carrier: Carrier, on.close) {
   <dialog.AlertDialog
     class="editor"
     aria-label="Rate card for {carrier.title}"
-    on.close={on.close()}
+    on.close={dismiss()}
   >
     <form
+      id="rate-card"
       data-carrier={carrier}
       edits={edit @draft}
       key={carrier}

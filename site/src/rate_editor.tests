@@ -119,7 +119,7 @@ test "the reason that no trim helps follows edited rates" {
   expect tab.is_visible("You're already paying for its actual weight, and not for air.")
 }
 
-test "a card with a mistake can't be saved, and Escape drops it" {
+test "a card with a mistake can't be saved, and can be discarded" {
   tab = open_tab("/")
   for (field, text) in [
     ("Cubic inches per pound", "0"),
@@ -129,6 +129,7 @@ test "a card with a mistake can't be saved, and Escape drops it" {
     change(tab, :magpie, field, text)
     expect tab.is_visible("A field is blank or isn't valid.")
     tab.press("escape")
+    tab.click("Discard")
     expect prices(tab) == standard_prices and tab.count(css("dialog, .badge")) == 0
   }
 }
@@ -217,4 +218,24 @@ test "every way out but Cancel and Save asks first, just when there's an edit to
 
   was_asked = tab.browser_messages() == ["Leave site?"] or tab.is_visible("Discard your changes?")
   expect was_asked == (made is not :nothing)
+}
+
+test "an edit outlasts any number of Escapes, and can still be saved" {
+  tab = open_tab("/")
+  tab.click(edit_magpie)
+  tab.type("Length fee ($)", "0")
+  for _ in 0..7 { tab.press("escape") }
+  tab.click("Keep editing")
+  tab.click("Save rates")
+  expect prices(tab)[0] == "$18.56"
+}
+
+test "nothing is asked at Cancel or Save, or afterward" {
+  tab = open_tab("/")
+  tab.click(edit_magpie)
+  tab.type("Length fee ($)", "0")
+  tab.click(each("Cancel", "Save rates"))
+  expect tab.count(css("dialog")) == 0
+  tab.reload()
+  expect tab.browser_messages() == []
 }
