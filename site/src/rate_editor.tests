@@ -239,3 +239,16 @@ test "nothing is asked at Cancel or Save, or afterward" {
   tab.reload()
   expect tab.browser_messages() == []
 }
+
+test "tabs that edit different zones of one card keep both changes" {
+  (first, second) = (open_tab("/"), open_tab("/"))
+  first.click(edit_magpie)
+  first.type("Zone 2 base ($)", "2")
+  change(second, :magpie, "Zone 3 base ($)", "3")
+  first.click("Save rates")
+  expect not first.is_visible("Keep mine")
+  first.click("Save rates")
+
+  second.click(edit_magpie)
+  expect [second.value("Zone 2 base ($)"), second.value("Zone 3 base ($)")] == ["2.00", "3.00"]
+}
