@@ -252,3 +252,44 @@ test "tabs that edit different zones of one card keep both changes" {
   second.click(edit_magpie)
   expect [second.value("Zone 2 base ($)"), second.value("Zone 3 base ($)")] == ["2.00", "3.00"]
 }
+
+fn number_fields() -> List<Text> {
+  zones =
+    Zone.all.flat_map(zone => ["Zone {zone.number()} base ($)", "Zone {zone.number()} per lb ($)"])
+  rules = ["Length", "Girth"].flat_map(name => [
+    "{name} fee ($)",
+    "{name} fee over (in)",
+    "{name} limit (in)",
+  ])
+  zones + rules + ["Cubic inches per pound", "Weight limit (lb)", "Fuel surcharge (%)"]
+}
+
+test "however two tabs share out a card's numbers, every change is kept" {
+  // One bit of a field's position picks its tab, so any two fields are apart in some run.
+  bit = each(0..5)
+  (tabs, typed) = ([open_tab("/"), open_tab("/")], ["77", "88"])
+  for tab in tabs { tab.click(edit_magpie) }
+  for i, field in number_fields() {
+    owner = (i >> bit) & 1
+    tabs[owner].type(field, typed[owner])
+  }
+
+  tabs[0].click("Save rates")
+  for _ in 0..2 { tabs[1].click("Save rates") }
+  tabs[0].click(edit_magpie)
+  for i, field in number_fields() {
+    expect tabs[0].value(field).replace(".00", "") == typed[(i >> bit) & 1]
+  }
+}
+
+test "tabs that change the very same rate are asked which to keep" {
+  (first, second) = (open_tab("/"), open_tab("/"))
+  first.click(edit_magpie)
+  first.type("Zone 3 base ($)", "6.10")
+  change(second, :magpie, "Zone 3 base ($)", "3.10")
+  first.click("Save rates")
+  (answer, kept) = each(("Keep mine", "$24.31"), ("Use theirs", "$21.17"))
+  first.click(answer)
+  first.click("Save rates")
+  expect prices(second)[0] == kept
+}
