@@ -4,6 +4,7 @@ import editing { Draft }
 import form_state
 import router
 import widgets/dialog
+import ./card_form { CardForm }
 import ./carriers { Carrier }
 import ./desk
 import ./parcel { Zone }
@@ -14,7 +15,7 @@ import ./units { dollars }
 const discard_question = "Discard your changes?"
 
 pub view RateEditor(carrier: Carrier, on.close) {
-  var draft = Draft.of(desk.rates.card(carrier))
+  var draft = Draft.of(CardForm(desk.rates.card(carrier)))
   live is_unsaved = form_state.is_dirty("rate-card")
 
   task ask_before_leaving {
@@ -40,8 +41,8 @@ pub view RateEditor(carrier: Carrier, on.close) {
     await on.close()
   }
 
-  fn save(card: calls.Edit<RateCard>) {
-    desk.save_card(carrier, form_state.typed(card))
+  fn save(edited: calls.Edit<CardForm>) {
+    desk.save_card(carrier, form_state.typed(edited).card())
     on.close()
   }
 
@@ -61,18 +62,18 @@ pub view RateEditor(carrier: Carrier, on.close) {
     >
       <header>
         <h2 tabindex="-1" autofocus>"{carrier.title} rate card"</h2>
-        <button type="button" class="link" on.click={@draft.set(carrier.standard_card())}>
+        <button type="button" class="link" on.click={@draft.set(CardForm(carrier.standard_card()))}>
           "Fill in standard rates"
         </button>
       </header>
       <div class="groups">
-        <ZoneFields card={edit @draft}/>
-        <WeightFields card={edit @draft}/>
-        <SizeFields card={edit @draft}/>
-        <RoundingFields card={edit @draft}/>
+        <ZoneFields draft={edit @draft}/>
+        <WeightFields card={edit @draft.rest}/>
+        <SizeFields card={edit @draft.rest}/>
+        <RoundingFields card={edit @draft.rest}/>
       </div>
       <footer>
-        <output>{preview(@draft.value())}</output>
+        <output>{preview(@draft.value()?.card())}</output>
         <button type="button" on.click={on.close()}>"Cancel"</button>
         <button class="primary">"Save rates"</button>
       </footer>
@@ -87,18 +88,18 @@ fn preview(draft: RateCard?) -> Text {
   "Your parcel would cost {dollars(total)}."
 }
 
-view ZoneFields(edit card: Draft<RateCard>) {
+view ZoneFields(edit draft: Draft<CardForm>) {
   <fieldset class="zones">
     <legend>"Prices by zone"</legend>
     for i, zone in Zone.all key zone {
       <div class="zone">
         <Field>
           "Zone {zone.number()} base ($)"
-          <input inputmode="decimal" value={edit @card.zones[i].base}/>
+          <input inputmode="decimal" value={edit @draft.rows[i].rate.base}/>
         </Field>
         <Field>
           "Zone {zone.number()} per lb ($)"
-          <input inputmode="decimal" value={edit @card.zones[i].per_pound}/>
+          <input inputmode="decimal" value={edit @draft.rows[i].rate.per_pound}/>
         </Field>
       </div>
     }

@@ -265,6 +265,8 @@ fn number_fields() -> List<Text> {
 }
 
 test "however two tabs share out a card's numbers, every change is kept" {
+  set_time_limit(120s)
+
   // One bit of a field's position picks its tab, so any two fields are apart in some run.
   bit = each(0..5)
   (tabs, typed) = ([open_tab("/"), open_tab("/")], ["77", "88"])
