@@ -61,3 +61,25 @@ test "the page says so when no trim helps" {
   expect tab.is_visible("You're already paying for its actual weight, and not for air.")
   expect not tab.is_visible("Try this trim")
 }
+
+test "a parcel isn't told to split into parts that are still too heavy" {
+  tab = open_tab("/")
+  tab.type("Weight", "400")
+  expect tab.texts(css(".no-trim p"))
+    == ["It's too heavy for every carrier. Try splitting it into 3 parcels."]
+}
+
+test "a parcel that pays a fee for its size isn't told that it only pays for weight" {
+  // Two sides are over Magpie's 22 inches, so no one trim escapes the $4.50.
+  tab = open_tab("/?a=23&b=23&c=0.5&lb=2&zone=remote")
+  expect tab.texts(css(".cheapest dt")).has("Length fee over 22 in")
+  expect tab.texts(css(".no-trim p")) == ["It has to shrink on more than one side to cost less."]
+}
+
+test "a parcel isn't told to shrink when no box would be taken" {
+  tab = open_tab("/?a=9&b=9&c=9&lb=100&zone=local")
+  tab.click("Edit rates for Tortoise Freight")
+  tab.type("Girth limit (in)", "0.01")
+  tab.click("Save rates")
+  expect tab.texts(css(".no-trim p")) == ["No carrier takes this weight in a box of any size."]
+}
