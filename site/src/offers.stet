@@ -135,18 +135,3 @@ pub fn steepest_later(offers: [Offer]) -> Offer? {
 
   steepest
 }
-
-// Says why there are no offers.
-pub fn why_none(rates: Rates, parcel: Parcel) -> Text {
-  if rates.cards().all(card => parcel.weight > card.max_weight) {
-    return "It's too heavy for every carrier. Try splitting it in two."
-  }
-
-  carrier =
-    rates.cheapest(parcel).first() else return "It has to shrink on more than one side to fit."
-  if measure(rates.card(carrier), parcel).size_weight <= parcel.weight {
-    "You're already paying for its actual weight, and not for air."
-  } else {
-    "No cut to a single side gets below this price."
-  }
-}

@@ -55,13 +55,6 @@ test "a later fall has to beat a dollar, the first saving and each fall before i
   expect pointed_out([19, 17, 14, 11, 9]) == 14
 }
 
-test "there's a reason when no trim helps" {
-  expect why_none(Rates {}, sized(9, 9, 9, weight: 151)).contains("too heavy")
-  expect why_none(Rates {}, sized(200, 200, 9, weight: 150)).contains("more than one side")
-  expect why_none(Rates {}, sized(9, 9, 9, weight: 30)).contains("actual weight")
-  expect why_none(Rates {}, sized(3, 3, 3, weight: 0.1)).contains("No cut")
-}
-
 test "every offer saves something and has a reason, however a card is edited" (
   carrier: Carrier,
   rate: ZoneRate,

@@ -2,7 +2,8 @@
 import icons { Icon }
 import ./box_picture { BoxPicture }
 import ./desk
-import ./offers { Offer, steepest_later, why_none }
+import ./no_trim { why_none }
+import ./offers { Offer, steepest_later }
 import ./trimming { Trim }
 import ./units { dollars }
 
@@ -16,7 +17,7 @@ pub view Verdict() {
       } else {
         <div class="tip no-trim">
           <h2 class="eyebrow">"No trim helps"</h2>
-          <p>{why_none(desk.rates, desk.parcel)}</p>
+          <p>{why_none(desk.rates, desk.parcel).text()}</p>
         </div>
       }
     </div>
