@@ -295,3 +295,12 @@ test "tabs that change the very same rate are asked which to keep" {
   first.click("Save rates")
   expect prices(second)[0] == kept
 }
+
+test "a page that's open when its saved rates are damaged doesn't call its prices standard" {
+  tab = open_tab("/")
+  change(tab, :magpie, "Cubic inches per pound", "252")
+  tab.store(:local, "rates", "damaged")
+  expect prices(tab)[0] == "$18.71"
+  expect tab.texts(css(".alert"))
+    == ["Your saved rates couldn't be read, so these are the last ones that could be."]
+}
