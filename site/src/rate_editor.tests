@@ -304,3 +304,12 @@ test "a page that's open when its saved rates are damaged doesn't call its price
   expect tab.texts(css(".alert"))
     == ["Your saved rates couldn't be read, so these are the last ones that could be."]
 }
+
+test "however and whenever the rates are damaged, the warning says which prices are shown" {
+  (divisor, is_reloaded) = (each("166", "252"), each(false, true))
+  tab = open_tab("/")
+  change(tab, :magpie, "Cubic inches per pound", divisor)
+  tab.store(:local, "rates", each("damaged", `{"edited":[["magpie",{}]]}`))
+  if is_reloaded { tab.reload() }
+  expect tab.has_text(css(".alert"), "the standard ones") == (prices(tab) == standard_prices)
+}
