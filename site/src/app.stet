@@ -23,9 +23,9 @@ view Page() {
     </div>
     <div class="outputs">
       if desk.are_rates_unreadable {
-        <p class="alert warning">
-          "Your saved rates couldn't be read, so these are the standard ones."
-        </p>
+        // A page that was already open keeps the rates that it had.
+        shown = if desk.rates.edited.is_empty() { "standard ones" } else { "last ones that could be" }
+        <p class="alert warning">"Your saved rates couldn't be read, so these are the {shown}."</p>
       }
       if not desk.is_complete {
         <p class="waiting paper">"Finish your parcel's details to see its prices."</p>
