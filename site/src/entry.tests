@@ -11,6 +11,18 @@ test "numbers are read as people type them" {
   expect read_side("0.01") == 0.01 and read_weight("999") == 999
 }
 
+test "any side or weight is read exactly, however it's spelled" (side: Side) {
+  (whole, hundredths) = (side.units / 100, side.units % 100)
+  var fractions: List<Text> = [hundredths.zero_pad(2)]
+  if hundredths % 10 == 0 { fractions.push("{hundredths / 10}") }
+  if hundredths == 0 { fractions.push("") }
+  for fraction in fractions {
+    for text in ["{whole}.{fraction}", " {whole},{fraction} "] {
+      expect read_side(text) == side and read_weight(text) == Pounds.units(side.units)
+    }
+  }
+}
+
 test "a mistake in any field is named, and gives no parcel" (field: Field) {
   mistakes: List<(Text, Problem)> = [
     ("", :blank), ("  ", :blank), (".", :unreadable), ("ten", :unreadable), ("1.125", :unreadable),

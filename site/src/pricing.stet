@@ -23,6 +23,7 @@ pub fn Quote.listed(self) -> List<Charge> {
 
 // Returns none if the carrier won't take the parcel.
 pub fn quote(card: RateCard, parcel: Parcel) -> Quote? {
+  claim never panics
   claim (result is none) == not accepts(card, parcel)
   claim if result is some(found) { found.total == price(card, parcel) }
 
