@@ -2,7 +2,7 @@
 
 A shipping calculator that shows why a box costs what it does, and how little it has to shrink to cost less. It runs in the browser, with no server. The three carriers and their rates are invented.
 
-Type a box's sides in inches, its weight in pounds and a zone, or pick an example. The page names the cheapest carrier, draws the box against each limit and itemizes each price. **Try this trim** makes the smallest cut that lowers the bill, and a chart shows what deeper cuts would save. **Edit rates** changes a carrier's card, which is kept in your browser. The page's address holds the parcel but not the rates, so someone who opens your link sees it at their own.
+Type a box's sides in inches, its weight in pounds and a zone, or pick an example. The page names the cheapest carrier, draws the box against each limit and itemizes each price. **Try this trim** makes the smallest cut that lowers the bill, and a chart shows what deeper cuts would save. **Edit rates** changes a carrier's card, which is kept in your browser. Escape, or leaving the page, asks before unsaved changes are dropped, though a phone may reload without asking. The page's address holds the parcel but not the rates, so someone who opens your link sees it at their own. If a link has lost a part, the page asks for that part and shows no price.
 
 It's written in Stet, whose pages are experimental, and has been tried only in Chromium.
 
@@ -10,6 +10,13 @@ It's written in Stet, whose pages are experimental, and has been tried only in C
     stet prove          # proves the claims
     stet test           # runs the tests, a few of which need Chromium
     stet release        # writes the site to site/dist
+
+## Questions for the owner
+
+- **Should a trim leave some least thickness?** The page doesn't know what's in the box, so it may offer a trim that the goods won't allow, down to a side of 0.01 in. It could ask for the size of the goods.
+- **How long should "Undo trims" last?** It goes at a reload, or when the zone or any field is changed, and the measurements from before the trim go with it. Picking an example also replaces what was typed. Each could be made a step that Back undoes.
+- **Should odd spellings of a number be refused?** The parcel's fields take "1e2" as 100, "1.5," as 1.5 and "1.000" as 1, and always take a comma for the point. The rate editor takes "1e2" too, but refuses "1.000", and takes that comma only if the browser's language does.
+- **Should one damaged card set all three aside?** It does, with a warning, and the next save replaces them. The two good ones could be kept.
 
 ## How a price is worked out
 
@@ -23,35 +30,37 @@ It's written in Stet, whose pages are experimental, and has been tried only in C
 The brief left these open:
 
 - Size fees and limits go by the carrier's rounded sides, and the weight limit by the actual weight. A size that's exactly on a line isn't over it.
-- Half a cent rounds up. A carrier that rounds only its total shows its lines to the nearest cent, and lists the difference as "Rounding".
+- Half a cent rounds up. A carrier that rounds only its total shows its lines to the nearest cent, and lists the difference as "Rounding". Its fuel is a share of the exact charges, so it can be a cent from that share of the lines shown.
 - "The bill" is the lowest of the three prices, so a trim may lower it by changing carriers. Each carrier's own smallest trim is shown too. If nobody takes a parcel, the trim is the smallest that makes it fit.
 - Of two equal cuts, the one that saves more is offered, and if they save the same, the one to the longer side. Carriers that tie are all named cheapest, though a trim names only the first.
-- Sides and weights run from 0.01 to 999, in hundredths. The page doesn't know what's in the box, so it may offer a trim that the goods won't allow.
+- Sides and weights run from 0.01 to 999, in hundredths.
 
 ## What's proved
 
 These hold for every parcel and every rate card that can be entered. They're about the figures that are handed to the page, and stop short of drawing them. The files are in site/src.
 
-- **The order of the sides never changes a price.** Any order of the three fields is read as the same parcel. There's a parcel just when no field has a complaint, and it has the numbers that were read from the fields (entry.stet, parcel.stet).
+- **The order of the sides never changes a price.** Any order of the three fields is read as the same parcel. There's a parcel just when a zone is chosen and no field has a complaint, and it has the numbers that were read from the fields (entry.stet, parcel.stet).
 - **A carrier whose limits are exceeded is never named cheapest.** A carrier has a price just when the rounded parcel is within its limits, and rounding never lets a larger one through. Length, girth and weight each count as a reason for refusal just when that limit is passed. Those named cheapest are exactly the ones with the lowest price (measuring.stet, rates.stet).
 - **Each quote equals its listed charges to the cent,** and its total is what the carrier's stated order of rounding gives. The base, the weight charge, each fee and the fuel have the amount that the card states for that name, and only a line that comes to nothing is left out. The rounding line is between −1 and 5 cents, and is nothing for a carrier that rounds each charge. No price is negative (pricing.stet, against stated_price.stet).
 - **The billable weight** is the first of the carrier's steps that covers both the actual weight and the size. The weight "By size" is the rounded box's volume over the divisor, up to the hundredth of a pound (measuring.stet).
-- **A smaller box never costs more,** and is never refused where a larger one is taken (shrinking.stet).
+- **A box that fits inside another never costs more** at the same weight and zone, and is never refused where the larger one is taken (shrinking.stet).
 - **The trim is the smallest.** No smaller cut to any side would lower the bill, no equal cut would lower it further, and there's none only when no cut would help (trimming.stet, offers.stet).
 - **Every trim that's offered is true,** the deeper ones too. It cuts the side that it names and changes nothing else. Its price is the bill for that box, its carrier takes the box at that price, and its saving is the fall from today's bill (parcel.stet, offers.stet).
 - **No deeper trim is left out.** Each is deeper and cheaper than the one before. Any cut that lowers the bill, up to 3 inches past the smallest, is matched by an offer that's no deeper and no dearer. The search always ends, and never panics (trimming.stet, offers.stet).
 - **Trying a trim gets the price that was promised.** It rewrites one side's field, and the form then reads as the very parcel that was priced (entry.stet, proofs/entry.stet, offers.stet).
-- **Changing one carrier's card leaves the others alone** (rates.stet).
+- **When no trim helps, the advice can be followed.** A seller is told to shrink more sides just when some smaller box would do better. A parcel that's called too heavy is told the fewest parts that would be within a carrier's weight limit, whatever their size (no_trim.stet).
+- **Changing one carrier's card leaves the others alone** (rates.stet). A card that's laid out for the editor turns back into the same card (card_form.stet).
 
 ## What's only tested
 
 - All that the page shows, including the receipts, rulers, box, chart and wording, and the label that's printed for each charge. Page tests compare these with figures worked out by hand.
 - That the page passes the current parcel and the edited rates to the proved code, and that each button tries its own trim. A carrier's own trim comes from the proved search, but the page sets that up and names its side. The length and girth rulers judge their own margins.
 - Reading numbers as people type them, and writing out money. Only a side that a trim has written is proved to read back.
-- The reason that's given for a trim, or for there being none, and which of the deeper trims is pointed out.
+- The reason that's given for a trim, and which of the deeper trims is pointed out. Where no box would do better, whether the weight is given as the cause.
 - The reach of 3 inches, and which side is cut when two cuts save the same. The whole list of trims is compared with a search that tries every cut, on extreme boxes at the standard rates and on ordinary boxes at standard and edited ones.
-- The figures on the three standard cards.
-- Editing and saving rates, also in two tabs at once, and the address.
+- The figures on the three standard cards, and that each step of rounding has the size that its label says.
+- Editing and saving rates, also in two tabs at once, and asking before an edit is dropped.
+- The address, whole or cut short. It follows the form after a pause of 0.3 seconds.
 
 ## What's checked as it runs
 
