@@ -24,7 +24,11 @@ view Page() {
     <div class="outputs">
       if desk.are_rates_unreadable {
         // A page that was already open keeps the rates that it had.
-        shown = if desk.rates.edited.is_empty() { "standard ones" } else { "last ones that could be" }
+        shown = if desk.rates.edited.is_empty() {
+          "standard ones"
+        } else {
+          "last ones that could be"
+        }
         <p class="alert warning">"Your saved rates couldn't be read, so these are the {shown}."</p>
       }
       if not desk.is_complete {
