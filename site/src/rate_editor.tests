@@ -313,3 +313,23 @@ test "however and whenever the rates are damaged, the warning says which prices 
   if is_reloaded { tab.reload() }
   expect tab.has_text(css(".alert"), "the standard ones") == (prices(tab) == standard_prices)
 }
+
+test "filling in the standard rates keeps another tab's later change to a different zone" {
+  (first, second) = (open_tab("/"), open_tab("/"))
+  change(first, :magpie, "Zone 2 base ($)", "2")
+  first.click(edit_magpie)
+  first.click("Fill in standard rates")
+  change(second, :magpie, "Zone 3 base ($)", "3")
+  first.click("Save rates")
+  expect not first.is_visible("Keep mine")
+  first.click("Save rates")
+
+  second.click(edit_magpie)
+  expect [second.value("Zone 2 base ($)"), second.value("Zone 3 base ($)")] == ["4.65", "3.00"]
+}
+
+test "a rate that's out of range is told its range" {
+  tab = open_tab("/")
+  change(tab, :magpie, each("Zone 4 per lb ($)", "Girth fee ($)"), "1000")
+  expect tab.texts(css("fieldset .field-error")) == ["Use $0 to $999."]
+}
