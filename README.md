@@ -11,13 +11,6 @@ It's written in Stet, whose pages are experimental, and has been tried only in C
     stet test           # runs the tests, a few of which need Chromium
     stet release        # writes the site to site/dist
 
-## Questions for the owner
-
-- **Should a trim leave some least thickness?** The page doesn't know what's in the box, so it may offer a trim that the goods won't allow, down to a side of 0.01 in. It could ask for the size of the goods.
-- **How long should "Undo trims" last?** It goes at a reload, or when the zone or any field is changed, and the measurements from before the trim go with it. Picking an example also replaces what was typed. Each could be made a step that Back undoes.
-- **Should odd spellings of a number be refused?** The parcel's fields take "1e2" as 100, "1.5," as 1.5 and "1.000" as 1, and always take a comma for the point. The rate editor takes "1e2" too, but refuses "1.000", and takes that comma only if the browser's language does.
-- **Should one damaged card set all three aside?** It does, with a warning, and the next save replaces them. The two good ones could be kept.
-
 ## How a price is worked out
 
 | In this order | Magpie Post | Jackrabbit Express | Tortoise Freight |
@@ -34,6 +27,16 @@ The brief left these open:
 - "The bill" is the lowest of the three prices, so a trim may lower it by changing carriers. Each carrier's own smallest trim is shown too. If nobody takes a parcel, the trim is the smallest that makes it fit.
 - Of two equal cuts, the one that saves more is offered, and if they save the same, the one to the longer side. Carriers that tie are all named cheapest, though a trim names only the first.
 - Sides and weights run from 0.01 to 999, in hundredths.
+
+## Fitting the box to the goods
+
+- **What's inside** is optional: three sides in any order, and the padding on each face, wall included, from 0 to 12 in. While all three sides are blank the padding isn't read, and a trim has no least thickness. Picking an example blanks the sides, and puts the padding back to 1.
+- **The snug box** is the goods with twice the padding added to each side. A box holds the goods when the snug box fits inside it, turned any way that's square to the walls. An exact fit holds. A box that doesn't hold them is still priced, with a warning, and gets no trims.
+- **Trims** are offered only if they leave a box that holds the goods, and the chart's line stops at the deepest cut that does. The page says when the goods rule out every helpful trim, and advises shrinking several sides only when the snug box would do better.
+- **Use this box** is offered for the snug box when someone takes it, and it's cheaper or today's box is refused or too small. A side over 999 in counts as refused. Using a box, snug or kept, writes its sides longest first and changes nothing else. It counts as one of a run of trims, all of which "Undo trims" takes back.
+- **Keep this box** adds the form's three sides to **My boxes**, even if the rest of the form is unfinished. The same sides in any order are one box, and a 21st is refused. The list is kept in the browser, apart from the rates, and isn't in the address. A damaged list is set aside with a warning.
+- **My boxes** run cheapest first, and ties go to the smaller volume, the shorter longest side and then the shorter middle side. With goods given, the first usable one is marked best. Then come those that are "Too small", and last any others that are "Refused", each in that same order of size.
+- **The address** carries the goods and the padding. A link that has neither opens with no goods, and one that has goods but has lost its padding asks for it.
 
 ## What's proved
 
