@@ -8,6 +8,7 @@ pub type Percent = Decimal(2)
 // These ranges are far beyond any parcel, and keep every product of them within an Int.
 pub type Side = Inches where 0.01 <= it <= 999, "Use 0.01 to 999 inches."
 pub type Weight = Pounds where 0.01 <= it <= 999, "Use 0.01 to 999 pounds."
+pub type Padding = Inches where 0 <= it <= 12, "Use 0 to 12 inches."
 
 // Drops the zeros that nobody would write, so 14.00 is "14" and 22.20 is "22.2".
 pub fn plain<D: Decimal>(number: D) -> Text {

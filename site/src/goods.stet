@@ -1,0 +1,43 @@
+// What's in the box, and which boxes have room for it.
+import ./parcel { Carton, Edge }
+import ./units { Inches, Padding, Side }
+
+// The padding is on each face, and includes the wall of the box.
+pub data Goods { size: Carton, padding: Padding }
+
+pub fn Goods.padded(self, edge: Edge) -> Inches { @size.side(edge) + @padding * 2 }
+
+// This is none if a side would be over 999 inches, which nobody takes.
+pub fn Goods.snug_box(self) -> Carton? {
+  spec extra = @padding + @padding
+  claim (result is none) == (@size.length + extra > 999)
+  claim if result is some(box) {
+    box.has_sides(@size.length + extra, @size.width + extra, @size.height + extra)
+  }
+
+  Carton { length: try Side.of(@padded(:length)), width: @padded(:width), height: @padded(:height) }
+}
+
+// If the goods go in at all, they go in with their longest side along the box's, and so on.
+pub fn Goods.fits_in(self, box: Carton) -> Bool {
+  claim result == goes_in_some_way(self, box.length, box.width, box.height)
+
+  @padded(:length) <= box.length and @padded(:width) <= box.width and @padded(:height) <= box.height
+}
+
+// Tries all six ways to turn the goods square to the walls.
+pub spec fn goes_in_some_way(goods: Goods, a: Inches, b: Inches, c: Inches) -> Bool {
+  goes_in(goods, a, b, c)
+    or goes_in(goods, a, c, b)
+    or goes_in(goods, b, a, c)
+    or goes_in(goods, b, c, a)
+    or goes_in(goods, c, a, b)
+    or goes_in(goods, c, b, a)
+}
+
+spec fn goes_in(goods: Goods, along: Inches, across: Inches, up: Inches) -> Bool {
+  Goods { size, padding } = goods
+  padding + size.length + padding <= along
+    and padding + size.width + padding <= across
+    and padding + size.height + padding <= up
+}

@@ -1,0 +1,22 @@
+const vase = Goods { size: Carton(5, 20.2, 10), padding: 1 }
+
+test "the snug box has the padding twice on each side, longest first" {
+  expect vase.snug_box() == Carton { length: 22.2, width: 12, height: 7 }
+  expect Goods { ..vase, padding: 0 }.snug_box() == vase.size
+}
+
+test "there's no snug box with a side over 999 inches" {
+  expect Goods { size: Carton(975, 1, 1), padding: 12 }.snug_box() == Carton(999, 25, 25)
+  expect Goods { size: Carton(975.01, 1, 1), padding: 12 }.snug_box() is none
+}
+
+test "an exact fit holds, and a hundredth less on any side doesn't" {
+  expect vase.fits_in(Carton(7, 22.2, 12))
+  expect not vase.fits_in(
+    each(Carton(6.99, 22.2, 12), Carton(7, 22.19, 12), Carton(7, 22.2, 11.99))
+  )
+}
+
+test "goods are never slanted to fit" {
+  expect not Goods { size: Carton(11, 0.1, 0.1), padding: 0 }.fits_in(Carton(10, 10, 10))
+}
