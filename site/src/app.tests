@@ -1,5 +1,5 @@
 import test_tabs { css, open_tab }
-import ./helpers { type_parcel }
+import ./helpers { type_goods, type_parcel }
 
 with test_tabs
 
@@ -48,6 +48,26 @@ test "a mistake is explained, and the old prices are set aside until it's mended
   type_parcel(tab, "5", "6", "4", "2")
   expect tab.count(css(".advice")) == 0 and not tab.is_visible(waiting)
   expect tab.attribute(css(".results"), "inert") is none
+}
+
+test "goods that are half typed are asked for, until an example clears them" {
+  tab = open_tab("/?a=12&b=10&c=8&lb=2&zone=midway")
+  (side, padding, advice) = each(
+    ("", "1", "Goods side C is needed."),
+    ("4", "", "Padding is needed."),
+    ("4", "-1", "Padding has to be from 0 to 12."),
+    ("4", "−1", "Padding has to be a number with up to two decimals, such as 0.25."),
+    ("4", "12.01", "Padding has to be from 0 to 12."),
+  )
+
+  type_goods(tab, "9", "6", side, padding)
+  expect tab.texts(css(".results:not(.stale) .bill, .advice")) == [advice]
+
+  tab.click("Desk lamp")
+  expect ["A", "B", "C"].all(letter => tab.value("Goods side {letter}") == "")
+  expect tab.value("Padding") == "1"
+  expect tab.texts(css(".results:not(.stale) .headline, .advice"))
+    == ["Take 0.2 in off the 22.2 in side and save $3.73."]
 }
 
 test "an example fills the fields and keeps the destination" {

@@ -2,7 +2,7 @@
 import router
 import storage
 import ./carriers { Carrier }
-import ./entry { Entry }
+import ./entry { Entry, usual_padding }
 import ./offers { find_offers }
 import ./parcel { Zone }
 import ./rate_card { RateCard }
@@ -46,14 +46,23 @@ pub fn try_trim(trim: Trim) {
 
 // Whatever a link has lost is left blank, so that the form asks for it.
 fn entry_in_address() -> Entry? {
-  if ["a", "b", "c", "lb", "zone"].all(name => router.query(name) is none) { return none }
-  Entry {
+  names = ["a", "b", "c", "lb", "ga", "gb", "gc", "pad", "zone"]
+  if names.all(name => router.query(name) is none) { return none }
+  linked = Entry {
     a: router.query("a") else "",
     b: router.query("b") else "",
     c: router.query("c") else "",
     weight: router.query("lb") else "",
     zone: Zone.from_name(router.query("zone") else ""),
+    goods_a: router.query("ga") else "",
+    goods_b: router.query("gb") else "",
+    goods_c: router.query("gc") else "",
+    padding: router.query("pad") else "",
   }
+
+  // A link with no goods had no padding to lose.
+  if linked.has_goods() or router.query("pad") is not none { return linked }
+  Entry { ..linked, padding: usual_padding }
 }
 
 // The address holds the parcel, so that it outlasts a reload and can be sent to someone.
@@ -64,5 +73,13 @@ task keep_address {
   await sleep(300ms)
   if @entry == (entry_in_address() else first_example) { return }
   zone = @entry.zone?.name else ""
-  router.replace("?a={@entry.a}&b={@entry.b}&c={@entry.c}&lb={@entry.weight}&zone={zone}")
+  Entry { a, b, c, weight, goods_a, goods_b, goods_c, padding, .. } = @entry
+  if @entry.has_goods() or padding != usual_padding {
+    // The zone stays last, so that a link that's cut short can't be priced without its goods.
+    router.replace(
+      "?a={a}&b={b}&c={c}&lb={weight}&ga={goods_a}&gb={goods_b}&gc={goods_c}&pad={padding}&zone={zone}"
+    )
+  } else {
+    router.replace("?a={a}&b={b}&c={c}&lb={weight}&zone={zone}")
+  }
 }

@@ -1,5 +1,5 @@
 import test_tabs { BrowserTab, css, open_tab, wait }
-import ./helpers { type_parcel }
+import ./helpers { type_goods, type_parcel }
 
 with test_tabs
 
@@ -71,4 +71,48 @@ test "a lost zone is still asked for after typing and a reload, and an example b
 
 test "a link with nothing about a parcel opens on the example" {
   expect form_values(open_tab("/?from=newsletter")) == ["22.2", "14", "8", "4.2", "midway"]
+}
+
+const goods_query = "a=25&b=16&c=14&lb=32&ga=11&gb=20.5&gc=10&pad=0.75&zone=midway"
+
+fn goods_values(tab: BrowserTab) -> List<Text> {
+  ["Goods side A", "Goods side B", "Goods side C", "Padding"].map(field => tab.value(field))
+}
+
+test "the address carries the goods and their padding" {
+  tab = open_tab("/")
+  type_parcel(tab, "25", "16", "14", "32")
+  type_goods(tab, "11", "20.5", "10", "0.75")
+  wait(1s)
+  expect tab.address() == "/?{goods_query}"
+  expect goods_values(open_tab(tab.address(), browser: "friend")) == ["11", "20.5", "10", "0.75"]
+}
+
+test "a link from before there were goods has none, and a padding typed alone outlasts a reload" {
+  tab = open_tab("/?a=5&b=6&c=4&lb=2&zone=remote")
+  expect goods_values(tab) == ["", "", "", "1"]
+  tab.type("Padding", "2")
+  wait(1s)
+  tab.reload()
+  expect goods_values(tab) == ["", "", "", "2"]
+  expect tab.texts(css(".results:not(.stale) .bill, .advice")) == ["$11.01"]
+}
+
+test "a link with goods is priced only when all of it has arrived" {
+  set_time_limit(120s)
+  size = each(1..=goods_query.size)
+  tab = open_tab("/?{goods_query.first_bytes(size)}")
+  expect (tab.count(css(".results.stale")) == 0) == (size == goods_query.size)
+}
+
+test "a link that has lost its padding, or a side of its goods, asks for just that" {
+  (lost, label) = each(
+    ("ga=11&", "Goods side A"),
+    ("gb=20.5&", "Goods side B"),
+    ("gc=10&", "Goods side C"),
+    ("pad=0.75&", "Padding"),
+  )
+
+  tab = open_tab("/?{goods_query.replace(lost, "")}")
+  expect tab.texts(css(".results:not(.stale) .bill, .advice")) == ["{label} is needed."]
 }

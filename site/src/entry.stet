@@ -1,26 +1,47 @@
 // A parcel as it's typed, which may be half finished or mistaken.
+import ./goods { Goods }
 import ./parcel { Carton, Edge, Parcel, Zone }
-import ./units { Inches, Pounds, Side, Weight, plain }
+import ./units { Inches, Padding, Pounds, Side, Weight, plain }
 
 part proofs/entry
 
-pub table Field | label: Str | unit: Str {
-  side_a        | "Side A"   | "in"
-  side_b        | "Side B"   | "in"
-  side_c        | "Side C"   | "in"
-  weight        | "Weight"   | "lb"
+// The caption is for above the field, where a heading already says whose side it is.
+pub table Field | label: Str     | caption: Str | unit: Str {
+  side_a        | "Side A"       | "Side A"     | "in"
+  side_b        | "Side B"       | "Side B"     | "in"
+  side_c        | "Side C"       | "Side C"     | "in"
+  weight        | "Weight"       | "Weight"     | "lb"
+  goods_a       | "Goods side A" | "Side A"     | "in"
+  goods_b       | "Goods side B" | "Side B"     | "in"
+  goods_c       | "Goods side C" | "Side C"     | "in"
+  padding       | "Padding"      | "Padding"    | "in"
 }
 
 pub const side_fields: List<Field> = [:side_a, :side_b, :side_c]
+pub const goods_fields: List<Field> = [:goods_a, :goods_b, :goods_c]
 
-pub table Problem | advice: Str {
-  blank           | "is needed."
-  unreadable      | "has to be a number with up to two decimals, such as 12.25."
-  out_of_range    | "has to be from 0.01 to 999."
+pub table Problem      | advice: Str {
+  blank                | "is needed."
+  unreadable           | "has to be a number with up to two decimals, such as 12.25."
+  out_of_range         | "has to be from 0.01 to 999."
+  unreadable_padding   | "has to be a number with up to two decimals, such as 0.25."
+  padding_out_of_range | "has to be from 0 to 12."
 }
 
+pub const usual_padding = "1"
+
 // The zone is none if the entry came from a link that had lost it.
-pub data Entry { a: Text, b: Text, c: Text, weight: Text, zone: Zone? = :midway }
+pub data Entry {
+  a: Text,
+  b: Text,
+  c: Text,
+  weight: Text,
+  zone: Zone? = :midway,
+  goods_a: Text = "",
+  goods_b: Text = "",
+  goods_c: Text = "",
+  padding: Text = usual_padding,
+}
 
 pub fn Entry.get(self, field: Field) -> Text {
   match field {
@@ -28,6 +49,10 @@ pub fn Entry.get(self, field: Field) -> Text {
     :side_b => @b
     :side_c => @c
     :weight => @weight
+    :goods_a => @goods_a
+    :goods_b => @goods_b
+    :goods_c => @goods_c
+    :padding => @padding
   }
 }
 
@@ -37,6 +62,10 @@ pub fn Entry.with_text(self, field: Field, text: Str) -> Entry {
     :side_b => Entry { ..self, b: text }
     :side_c => Entry { ..self, c: text }
     :weight => Entry { ..self, weight: text }
+    :goods_a => Entry { ..self, goods_a: text }
+    :goods_b => Entry { ..self, goods_b: text }
+    :goods_c => Entry { ..self, goods_c: text }
+    :padding => Entry { ..self, padding: text }
   }
 }
 
@@ -51,27 +80,56 @@ pub fn Entry.parcel(self) -> Parcel? {
       and parcel.zone == @zone
   }
 
-  box = Carton(try read_side(@a), try read_side(@b), try read_side(@c))
-  Parcel { box, weight: try read_weight(@weight), zone: try @zone }
+  // Goods that were typed are never left out.
+  claim if result is some(parcel) {
+    if parcel.goods is some(goods) {
+      (read_side(@goods_a), read_side(@goods_b), read_side(@goods_c)) is (some(a), some(b), some(c))
+        and goods.size.has_sides(a, b, c)
+        and goods.padding == read_padding(@padding)
+    } else {
+      @goods_a.is_blank() and @goods_b.is_blank() and @goods_c.is_blank()
+    }
+  }
+
+  box = try read_sides(@a, @b, @c)
+  var parcel = Parcel { box, weight: try read_weight(@weight), zone: try @zone }
+  if @has_goods() {
+    size = try read_sides(@goods_a, @goods_b, @goods_c)
+    parcel.goods = Goods { size, padding: try read_padding(@padding) }
+  }
+
+  parcel
 }
 
-// These two swaps, one after another, give all six orders.
+pub fn Entry.has_goods(self) -> Bool {
+  not (@goods_a.is_blank() and @goods_b.is_blank() and @goods_c.is_blank())
+}
+
+// Two swaps, one after another, give all six orders.
 pub proof fn typing_order_makes_no_difference(entry: Entry) {
   claim Entry { ..entry, a: entry.b, b: entry.a }.parcel() == entry.parcel()
   claim Entry { ..entry, b: entry.c, c: entry.b }.parcel() == entry.parcel()
+  claim Entry { ..entry, goods_a: entry.goods_b, goods_b: entry.goods_a }.parcel() == entry.parcel()
+  claim Entry { ..entry, goods_b: entry.goods_c, goods_c: entry.goods_b }.parcel() == entry.parcel()
 }
 
 pub fn Entry.problem(self, field: Field) -> Problem? {
   text = @get(field)
-  is_valid = if field is :weight {
-    read_weight(text) is not none
-  } else {
-    read_side(text) is not none
+  is_valid = match field {
+    :side_a | :side_b | :side_c => read_side(text) is not none
+    :weight => read_weight(text) is not none
+    :goods_a | :goods_b | :goods_c => not @has_goods() or read_side(text) is not none
+    :padding => not @has_goods() or read_padding(text) is not none
   }
 
   if is_valid { return none }
   if text.is_blank() { return :blank }
-  if Inches.read(respelled(text)) is none { :unreadable } else { :out_of_range }
+  match (field, Inches.read(respelled(text))) {
+    (:padding, none) => :unreadable_padding
+    (:padding, some(_)) => :padding_out_of_range
+    (_, none) => :unreadable
+    (_, some(_)) => :out_of_range
+  }
 }
 
 // Makes the cut in whichever field that edge was typed in, and leaves the others as they are.
@@ -94,8 +152,13 @@ pub fn Entry.trimmed(self, edge: Edge, cut: Inches) -> Entry? {
   @with_text(field, plain(side - cut))
 }
 
+fn read_sides(a: Str, b: Str, c: Str) -> Carton? {
+  Carton(try read_side(a), try read_side(b), try read_side(c))
+}
+
 fn read_side(text: Str) -> Side? { Side.of(try Inches.read(respelled(text))) }
 fn read_weight(text: Str) -> Weight? { Weight.of(try Pounds.read(respelled(text))) }
+fn read_padding(text: Str) -> Padding? { Padding.of(try Inches.read(respelled(text))) }
 
 // Allows "12." on the way to "12.5", ".5", and the comma that some phones' keypads have in place
 // of a point. "1,000" is left alone, so that it's refused and not taken for 1.

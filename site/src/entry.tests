@@ -1,8 +1,10 @@
-import ./helpers { lamp }
+import ./helpers { holding, lamp }
 
 const typed = Entry { a: "8", b: "22.2", c: "14", weight: "4.2" }
+const packed = Entry { ..typed, goods_a: "5", goods_b: "20,2", goods_c: " 10.", padding: ".5" }
 
 expect typed.parcel() == lamp
+expect packed.parcel() == holding(lamp, 20.2, 10, 5, padding: 0.5)
 
 test "numbers are read as people type them" {
   expect read_side(" 12 ") == 12 and read_side("12.") == 12
@@ -23,17 +25,33 @@ test "any side or weight is read exactly, however it's spelled" (side: Side) {
   }
 }
 
-test "a mistake in any field is named, and gives no parcel" (field: Field) {
+test "a mistake in any field is named, and gives no parcel" {
+  field = each(Field.all.filter(it => it is not :padding))
+  entry = if goods_fields.has(field) { packed } else { each(typed, packed) }
   mistakes: List<(Text, Problem)> = [
     ("", :blank), ("  ", :blank), (".", :unreadable), ("ten", :unreadable), ("1.125", :unreadable),
     ("1,000", :unreadable), ("1.2.3", :unreadable), ("0", :out_of_range), ("-4", :out_of_range),
     ("999.01", :out_of_range),
   ]
 
-  expect typed.problem(field) is none
+  expect entry.problem(field) is none
   for (text, problem) in mistakes {
-    expect typed.with_text(field, text).problem(field) == problem
-    expect typed.with_text(field, text).parcel() is none
+    expect entry.with_text(field, text).problem(field) == problem
+    expect entry.with_text(field, text).parcel() is none
+  }
+}
+
+test "the padding runs from 0 to 12, and isn't read while there are no goods" {
+  expect read_padding("0") == 0 and read_padding("12") == 12
+  mistakes: List<(Text, Problem)> = [
+    ("", :blank), ("0.125", :unreadable_padding), ("-0.01", :padding_out_of_range),
+    ("12.01", :padding_out_of_range),
+  ]
+
+  for (padding, problem) in mistakes {
+    expect Entry { ..packed, padding }.problem(:padding) == problem
+    expect Entry { ..packed, padding }.parcel() is none
+    expect Entry { ..typed, padding, goods_b: " " }.parcel() == lamp
   }
 }
 
@@ -53,5 +71,5 @@ test "a side that's cut to be the shortest stays in its field, and the rest stay
 }
 
 test "a form that isn't finished can't be trimmed" (field: Field) {
-  expect typed.with_text(field, "").trimmed(:length, 0.2) is none
+  expect packed.with_text(field, "").trimmed(:length, 0.2) is none
 }

@@ -2,9 +2,10 @@
 import random { Rng }
 import test_tabs { BrowserTab }
 import ./carriers { Carrier }
+import ./goods { Goods }
 import ./parcel { Carton, Parcel, Zone }
 import ./rate_card { GirthStyle, MoneyRounding, RateCard, SideStep, SizeRule, WeightStep, ZoneRate }
-import ./units { Inches, Percent, Pounds, Side, Usd, Weight }
+import ./units { Inches, Padding, Percent, Pounds, Side, Usd, Weight }
 
 pub const magpie = Carrier.magpie.standard_card()
 pub const jackrabbit = Carrier.jackrabbit.standard_card()
@@ -14,6 +15,10 @@ pub fn sized(a: Side, b: Side, c: Side, weight: Weight = 1, zone: Zone = :midway
   Parcel { box: Carton(a, b, c), weight, zone }
 }
 
+pub fn holding(parcel: Parcel, a: Side, b: Side, c: Side, padding: Padding = 0) -> Parcel {
+  Parcel { ..parcel, goods: Goods { size: Carton(a, b, c), padding } }
+}
+
 pub const lamp = sized(22.2, 14, 8, weight: 4.2)
 
 pub fn type_parcel(tab: BrowserTab, a: Str, b: Str, c: Str, weight: Str) {
@@ -21,6 +26,13 @@ pub fn type_parcel(tab: BrowserTab, a: Str, b: Str, c: Str, weight: Str) {
   tab.type("Side B", b)
   tab.type("Side C", c)
   tab.type("Weight", weight)
+}
+
+pub fn type_goods(tab: BrowserTab, a: Str, b: Str, c: Str, padding: Str) {
+  tab.type("Goods side A", a)
+  tab.type("Goods side B", b)
+  tab.type("Goods side C", c)
+  tab.type("Padding", padding)
 }
 
 // Generated values lean to the ends of their ranges, which gives slivers and boxes that nobody

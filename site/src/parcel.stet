@@ -1,5 +1,6 @@
 // What a seller wants to send. A box forgets the order in which its sides were given, so nothing
 // that's worked out from it can depend on that order.
+import ./goods { Goods }
 import ./units { Inches, Side, Weight, plain }
 
 pub table Zone | label: Str {
@@ -12,7 +13,8 @@ pub table Zone | label: Str {
 
 pub fn Zone.number(self) -> Int { Int(self) + 1 }
 
-pub data Parcel { box: Carton, weight: Weight, zone: Zone }
+// The goods are none if the seller hasn't said what's inside.
+pub data Parcel { box: Carton, weight: Weight, zone: Zone, goods: Goods? = none }
 
 pub data Carton { length: Side, width: Side, height: Side } where length >= width >= height
 
@@ -77,7 +79,7 @@ pub spec fn Carton.is_cut_from(self, whole: Carton, side: Inches, cut: Inches) -
 pub fn Parcel.trimmed(self, edge: Edge, cut: Inches) -> Parcel {
   require 0 <= cut < @box.side(edge)
   claim result.box.is_cut_from(@box, @box.side(edge), cut)
-  claim result.weight == @weight and result.zone == @zone
+  claim result.weight == @weight and result.zone == @zone and result.goods == @goods
 
   Parcel { ..self, box: @box.trimmed(edge, cut) }
 }

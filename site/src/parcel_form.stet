@@ -1,6 +1,6 @@
 // The fields that describe a parcel, laid out as a shipping label.
 import ./desk
-import ./entry { Entry, Field, side_fields }
+import ./entry { Entry, Field, goods_fields, side_fields }
 import ./parcel { Zone }
 import ./samples { Sample }
 
@@ -19,7 +19,21 @@ pub view ParcelForm() {
       <Advice field={:weight}/>
     </div>
     <div class="part"><ZoneField/></div>
+    <GoodsFields/>
   </section>
+}
+
+view GoodsFields() {
+  <div class="part inside" role="group" aria-labelledby="inside">
+    <h3 id="inside">"What's inside " <span class="muted">"(optional)"</span></h3>
+    <div class="sides">
+      for field in goods_fields { <NumberField field={field}/> }
+      <NumberField field={:padding}/>
+      <small class="muted">"Sides in any order. The padding is on each face, wall included."</small>
+    </div>
+    for field in goods_fields { <Advice field={field}/> }
+    <Advice field={:padding}/>
+  </div>
 }
 
 view ZoneField() {
@@ -48,7 +62,7 @@ view NumberField(field: Field) {
   live is_wrong = desk.entry.problem(field) is not none
 
   <label>
-    <span>"{field.label} " <span id="unit-{field.name}" class="muted">"({field.unit})"</span></span>
+    <span>"{field.caption} " <span id="unit-{field.name}" class="muted">"({field.unit})"</span></span>
     <input
       inputmode="decimal"
       autocomplete="off"
