@@ -1,5 +1,5 @@
-import test_tabs { css, open_tab }
-import ./helpers { type_parcel }
+import test_tabs { BrowserTab, css, open_tab, wait }
+import ./helpers { type_goods, type_parcel }
 
 with test_tabs
 
@@ -85,4 +85,46 @@ test "the section is left out when no trim helps" {
   expect tab.is_visible(title)
   tab.click("Kettlebell")
   expect not tab.is_visible(title)
+}
+
+fn listed_trims(tab: BrowserTab) -> List<Text> {
+  tab.texts(css("tbody td")).chunks(5).map(row => row[..3].join(", "))
+}
+
+test "only the trims that leave room for the goods are offered, also from the address" {
+  tab = open_tab("/")
+  type_goods(tab, "5", "20.2", "10", "1")
+  wait(1s)
+  for shown in [tab, open_tab(tab.address(), browser: "friend")] {
+    expect shown.texts(css(".bill, .headline"))
+      == ["$22.07", "Take 1 in off the 8 in side and save $1.32."]
+    expect listed_trims(shown) == [
+      "1 in off the 8 in side, Jackrabbit Express, $20.75",
+      "2 in off the 14 in side, Jackrabbit Express, $20.09",
+    ]
+    expect shown.count(css(".staircase circle")) == 2
+    expect shown.texts(css(".own-trim"))[0] == "$22.39 with 0.5 in off the 8 in side"
+  }
+}
+
+test "a trim is offered even if the goods then have to be turned" {
+  tab = open_tab("/?a=12&b=12&c=11&lb=2&ga=12&gb=11&gc=9&pad=0&zone=midway")
+  expect tab.texts(css(".bill")) == ["$13.78"]
+  expect listed_trims(tab) == [
+    "0.5 in off the 12 in side, Magpie Post, $13.36",
+    "1 in off the 12 in side, Magpie Post, $12.92",
+    "1.5 in off the 11 in side, Magpie Post, $12.49",
+    "2 in off the 12 in side, Magpie Post, $12.27",
+    "2.5 in off the 12 in side, Magpie Post, $12.05",
+    "3 in off the 12 in side, Magpie Post, $11.62",
+  ]
+}
+
+test "goods that leave one page of trims don't leave the table on a later one" {
+  tab = open_tab("/")
+  tab.click("Bicycle")
+  first_page = listed_trims(tab)
+  tab.click("Next page")
+  type_goods(tab, "54", "30", "8.8", "0")
+  expect listed_trims(tab) == first_page[..3]
 }

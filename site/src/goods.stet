@@ -1,5 +1,5 @@
 // What's in the box, and which boxes have room for it.
-import ./parcel { Carton, Edge }
+import ./parcel { Carton, Edge, Parcel }
 import ./units { Inches, Padding, Side }
 
 // The padding is on each face, and includes the wall of the box.
@@ -25,8 +25,14 @@ pub fn Goods.fits_in(self, box: Carton) -> Bool {
   @padded(:length) <= box.length and @padded(:width) <= box.width and @padded(:height) <= box.height
 }
 
+// The parcel's goods, if it has any, would go in this box.
+pub spec fn has_room(box: Carton, parcel: Parcel) -> Bool {
+  goods = parcel.goods else return true
+  goes_in_some_way(goods, box.length, box.width, box.height)
+}
+
 // Tries all six ways to turn the goods square to the walls.
-pub spec fn goes_in_some_way(goods: Goods, a: Inches, b: Inches, c: Inches) -> Bool {
+spec fn goes_in_some_way(goods: Goods, a: Inches, b: Inches, c: Inches) -> Bool {
   goes_in(goods, a, b, c)
     or goes_in(goods, a, c, b)
     or goes_in(goods, b, a, c)

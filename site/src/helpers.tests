@@ -3,7 +3,7 @@ import random { Rng }
 import test_tabs { BrowserTab }
 import ./carriers { Carrier }
 import ./goods { Goods }
-import ./parcel { Carton, Parcel, Zone }
+import ./parcel { Carton, Edge, Parcel, Zone }
 import ./rate_card { GirthStyle, MoneyRounding, RateCard, SideStep, SizeRule, WeightStep, ZoneRate }
 import ./units { Inches, Padding, Percent, Pounds, Side, Usd, Weight }
 
@@ -45,6 +45,18 @@ pub fn ordinary_parcel(edit rng: Rng) -> Parcel {
   // Most of these are light enough to be billed by size, so that trims help.
   weight = Pounds.units(rng.between(10, 600))
   sized(sides[0], sides[1], sides[2], weight: weight, zone: one_of(edit rng, Zone.all))
+}
+
+// Adds goods that leave up to 3 inches on each side, so that they rule out some trims and not
+// others. A few are too large.
+pub fn with_ordinary_goods(edit rng: Rng, parcel: Parcel) -> Parcel {
+  padding = Inches.units(rng.below(3) * 25)
+  sides = Edge.all.map(edge => {
+    spare = Inches.units(rng.between(-1, 12) * 25)
+    max(parcel.box.side(edge) - padding * 2 - spare, 0.01)
+  })
+
+  holding(parcel, sides[0], sides[1], sides[2], padding: padding)
 }
 
 // Every field is drawn, with the fees' lines and the limits where ordinary parcels meet them.

@@ -2,12 +2,13 @@
 import fields
 import ./carriers { Carrier }
 import ./entry { Entry }
+import ./goods { has_room }
 import ./measuring { measure, really_fits }
 import ./parcel { Carton, Edge, Parcel }
 import ./pricing { ChargeKind, Quote, price, quote }
 import ./rate_card { RateCard }
 import ./rates { Rates, is_lower, lowest_price }
-import ./trimming { Trim, price_drops }
+import ./trimming { Trim, price_drops, smallest_trim }
 import ./units { Inches, Usd, inches, pounds }
 
 // A deeper cut has to save this much more before it's pointed out.
@@ -46,14 +47,26 @@ spec fn is_true(offer: Offer, rates: Rates, parcel: Parcel) -> Bool {
   }
 
   is_saving_right
+    and after.holds_goods()
     and rates.bill(after) == trim.price
     and rates.cheapest(after).first() == offer.carrier
     and price(rates.card(offer.carrier), after) == trim.price
     and really_fits(rates.card(offer.carrier), after)
 }
 
-// If any carrier would beat the bill for a box with one side cut down, the first offer cuts no
-// more than that. This is said without the code that makes a trim or searches for one.
+// Neither an offer nor a carrier's own trim leaves a box that's too small for the padded goods, and
+// a box that's too small already gets neither.
+pub proof fn no_trim_crushes_the_goods(rates: Rates, card: RateCard, parcel: Parcel, trim: Trim) {
+  require find_offers(rates, parcel).any(offer => offer.trim == trim)
+    or smallest_trim([card], parcel, price(card, parcel)) == trim
+  claim 0 < trim.cut < parcel.box.side(trim.edge)
+    and has_room(parcel.box.trimmed(trim.edge, trim.cut), parcel)
+  claim has_room(parcel.box, parcel)
+}
+
+// If any carrier would beat the bill for a box with one side cut down, which still holds the goods,
+// the first offer cuts no more than that. This is said without the code that makes a trim, fits the
+// goods or searches.
 pub proof fn no_smaller_cut_helps(
   rates: Rates,
   parcel: Parcel,
@@ -62,7 +75,7 @@ pub proof fn no_smaller_cut_helps(
   side: Inches,
   cut: Inches,
 ) {
-  require cut > 0 and box.is_cut_from(parcel.box, side, cut)
+  require cut > 0 and box.is_cut_from(parcel.box, side, cut) and has_room(box, parcel)
   require is_lower(price(rates.card(carrier), Parcel { ..parcel, box }), rates.bill(parcel))
   claim find_offers(rates, parcel).first() is some(offer) and offer.trim.cut <= cut
 

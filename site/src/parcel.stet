@@ -84,4 +84,7 @@ pub fn Parcel.trimmed(self, edge: Edge, cut: Inches) -> Parcel {
   Parcel { ..self, box: @box.trimmed(edge, cut) }
 }
 
+// Any box will do if no goods were given.
+pub fn Parcel.holds_goods(self) -> Bool { (@goods else return true).fits_in(@box) }
+
 pub fn Carton.text(self) -> Text { "{plain(@length)} × {plain(@width)} × {plain(@height)} in" }

@@ -1,4 +1,5 @@
-// Finds how little can be cut from one side of a box to make it cheaper.
+// Finds how little can be cut from one side of a box to make it cheaper, while it still holds
+// the goods.
 import ./parcel { Edge, Parcel }
 import ./rate_card { RateCard }
 import ./rates { is_lower, lowest_price }
@@ -81,7 +82,7 @@ spec fn is_matched(
   }
 }
 
-// The cut leaves a box, whose lowest price is below `to_beat`.
+// The cut leaves a box that holds the goods, and whose lowest price is below `to_beat`.
 spec fn gets_below(
   to_beat: Usd?,
   cards: [RateCard],
@@ -90,6 +91,7 @@ spec fn gets_below(
   cut: Inches,
 ) -> Bool {
   0 < cut < parcel.box.side(edge)
+    and parcel.trimmed(edge, cut).holds_goods()
     and is_lower(lowest_price(cards, parcel.trimmed(edge, cut)), to_beat)
 }
 
@@ -105,9 +107,11 @@ pub fn smallest_trim(cards: [RateCard], parcel: Parcel, to_beat: Usd?) -> Trim? 
   better(better(by_length, by_width), by_height)
 }
 
-// The trim leaves a box, whose price really is the lower one that it gives.
+// The trim leaves a box that holds the goods, and whose price really is the lower one that it
+// gives.
 spec fn keeps_its_promise(trim: Trim, cards: [RateCard], parcel: Parcel, to_beat: Usd?) -> Bool {
   0 < trim.cut < parcel.box.side(trim.edge)
+    and parcel.trimmed(trim.edge, trim.cut).holds_goods()
     and lowest_price(cards, parcel.trimmed(trim.edge, trim.cut)) == trim.price
     and is_lower(trim.price, to_beat)
 }
@@ -136,7 +140,8 @@ fn better(first: Trim?, second: Trim?) -> Trim? {
   if b.cut < a.cut or (b.cut == a.cut and b.price < a.price) { b } else { a }
 }
 
-// Halves the gap between a cut that's too small and one that's enough.
+// Halves the gap between a cut that's too small and one that's enough. If the least that's enough
+// leaves no room for the goods, no deeper cut would either.
 fn trim_edge(cards: [RateCard], parcel: Parcel, edge: Edge, to_beat: Usd?) -> Trim? {
   claim if result is some(trim) { keeps_its_promise(trim, cards, parcel, to_beat) }
   claim none_is_better(result, cards, parcel, edge, to_beat)
@@ -148,9 +153,12 @@ fn trim_edge(cards: [RateCard], parcel: Parcel, edge: Edge, to_beat: Usd?) -> Tr
       or not is_lower(lowest_price(cards, parcel.trimmed(edge, too_small)), to_beat)
     invariant enough == (found?.cut else side)
 
-    // Whatever has been found so far is a real trim, to this edge.
+    // Whatever has been found so far is a cut to this edge, which really gets its price.
     invariant if found is some(trim) {
-      trim.edge == edge and keeps_its_promise(trim, cards, parcel, to_beat)
+      trim.edge == edge
+        and 0 < trim.cut < side
+        and lowest_price(cards, parcel.trimmed(edge, trim.cut)) == trim.price
+        and is_lower(trim.price, to_beat)
     }
 
     cut = Inches.units((too_small + enough).units / 2)
@@ -171,5 +179,6 @@ fn trim_edge(cards: [RateCard], parcel: Parcel, edge: Edge, to_beat: Usd?) -> Tr
     deeper_cut_never_costs_more(cards, parcel, edge, cut, too_small)
   }
 
-  found
+  least = try found
+  if parcel.trimmed(edge, least.cut).holds_goods() { least } else { none }
 }

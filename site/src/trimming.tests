@@ -1,5 +1,8 @@
 import random
-import ./helpers { edited_card, jackrabbit, lamp, magpie, ordinary_parcel, sized, tortoise }
+import ./helpers {
+  edited_card, holding, jackrabbit, lamp, magpie, ordinary_parcel, sized, tortoise,
+  with_ordinary_goods,
+}
 import ./parcel { Zone }
 import ./pricing { price }
 import ./units { Pounds }
@@ -33,6 +36,10 @@ test "no trim helps a parcel that's billed or refused by its actual weight" {
   expect price_drops(all_cards, sized(0.01, 0.01, 0.01)).is_empty()
 }
 
+test "a box that's too small for its goods gets no trims" {
+  expect price_drops(all_cards, holding(lamp, 1, 1, 22.21)).is_empty()
+}
+
 // Tries every cut in turn, with none of the code that searches or trims.
 fn drops_by_trying_all(cards: [RateCard], parcel: Parcel) -> List<Trim> {
   var drops = List<Trim>(), best = cards.filter_map(card => price(card, parcel)).min()
@@ -55,6 +62,7 @@ fn ways_to_cut(cards: [RateCard], parcel: Parcel, cut: Inches) -> List<Trim> {
     var sides = [parcel.box.length, parcel.box.width, parcel.box.height]
     if cut >= sides[i] { continue }
     sides[i] -= cut
+    if not holds_by_turning(sides, parcel) { continue }
     smaller = sized(sides[0], sides[1], sides[2], weight: parcel.weight, zone: parcel.zone)
     for card in cards {
       if price(card, smaller) is some(total) { trims.push(Trim { edge, cut, price: total }) }
@@ -62,6 +70,16 @@ fn ways_to_cut(cards: [RateCard], parcel: Parcel, cut: Inches) -> List<Trim> {
   }
 
   trims
+}
+
+fn holds_by_turning(sides: [Inches], parcel: Parcel) -> Bool {
+  goods = parcel.goods else return true
+  inside = sides.map(side => side - goods.padding - goods.padding)
+  [(0, 1, 2), (0, 2, 1), (1, 0, 2), (1, 2, 0), (2, 0, 1), (2, 1, 0)].any(
+    ((i, j, k)) => goods.size.length <= inside[i]
+      and goods.size.width <= inside[j]
+      and goods.size.height <= inside[k]
+  )
 }
 
 // These go a little past the largest limits, and keep the slow search short.
@@ -107,4 +125,31 @@ test "those cases mostly have rival carriers and several drops, and cut every si
   for edge in Edge.all {
     expect contested.count(drops => drops.any(trim => trim.edge == edge)) >= 20
   }
+}
+
+fn case_with_goods(seed: Int, is_edited: Bool) -> (List<RateCard>, Parcel) {
+  (cards, parcel) = ordinary_case(seed, is_edited)
+  var rng = random.new(~seed)
+  (cards, with_ordinary_goods(edit rng, parcel))
+}
+
+test "the two searches agree when there are goods, for the bill and for each carrier" (
+  seed: Int,
+  is_edited: Bool,
+) {
+  (cards, parcel) = case_with_goods(seed, is_edited)
+  expect price_drops(cards, parcel) == drops_by_trying_all(cards, parcel)
+  for card in cards {
+    expect smallest_trim([card], parcel, price(card, parcel))
+      == drops_by_trying_all([card], parcel).first()
+  }
+}
+
+test "those goods often rule out some trims and leave others" {
+  narrowed = List.filled_by(200, seed => case_with_goods(seed, false)).count(((cards, parcel)) => {
+    drops = price_drops(cards, parcel)
+    not drops.is_empty() and drops != price_drops(cards, Parcel { ..parcel, goods: none })
+  })
+
+  expect narrowed >= 80
 }
