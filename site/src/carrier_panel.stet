@@ -6,7 +6,7 @@ import ./pricing { price }
 import ./rate_card { RateCard }
 import ./rate_editor { RateEditor }
 import ./rulers { Rulers }
-import ./trimming { smallest_trim }
+import ./trimming { goods_rule_out_trims, smallest_trim }
 import ./units { Usd, dollars, inches }
 import ./working { Working }
 
@@ -88,6 +88,8 @@ view OwnTrim(card: RateCard) {
       side = desk.parcel.box.side(trim.edge)
       <b>{dollars(trim.price)}</b>
       " with {inches(trim.cut)} off the {inches(side)} side"
+    } else if goods_rule_out_trims([card], desk.parcel) {
+      "Your goods rule out a trim"
     } else {
       "No trim to one side helps"
     }

@@ -1,32 +1,48 @@
 // Says why no trim to one side lowers the bill, and what would.
 import ./carriers { Carrier }
+import ./goods { has_room }
 import ./measuring { measure }
 import ./parcel { Carton, Parcel }
 import ./rates { Rates, is_lower }
 import ./rounding { steps_up }
 import ./shrinking { smaller_never_raises_the_bill }
+import ./trimming { goods_rule_out_trims }
 
 pub type NoTrim =
   | too_heavy(parts: Int)
+  | too_small
+  | no_room(can_shrink: Bool)
   | fits_if_smaller
+  | goods_never_fit
   | never_fits
   | cheaper_if_smaller
+  | snug_enough
   | paying_for_weight
   | at_lowest_price
+
+const no_room_text = "Every trim that would help leaves too little room for your goods."
 
 pub fn NoTrim.text(self) -> Text {
   match self {
     :too_heavy(2) => "It's too heavy for every carrier. Try splitting it in two."
     :too_heavy(parts) => "It's too heavy for every carrier. Try splitting it into {parts} parcels."
+    :too_small => "The box is already too small, so there's nothing to trim."
+    :no_room(false) => no_room_text
+    :no_room(true) => "{no_room_text} It has to shrink on more than one side."
     :fits_if_smaller => "It has to shrink on more than one side to fit."
+    :goods_never_fit => "No carrier takes any box that holds your goods."
     :never_fits => "No carrier takes this weight in a box of any size."
     :cheaper_if_smaller => "It has to shrink on more than one side to cost less."
+    :snug_enough => "No box that holds your goods costs less."
     :paying_for_weight => "You're already paying for its actual weight, and not for air."
     :at_lowest_price => "No cut to a single side gets below this price."
   }
 }
 
 const smallest_box = Carton { length: 0.01, width: 0.01, height: 0.01 }
+
+// The smallest box that holds the goods, if there is one.
+fn least_box(parcel: Parcel) -> Carton? { (parcel.goods else return smallest_box).snug_box() }
 
 // This is for a parcel that has no offers, so any shrinking has to be on more than one side.
 pub fn why_none(rates: Rates, parcel: Parcel) -> NoTrim {
@@ -37,30 +53,57 @@ pub fn why_none(rates: Rates, parcel: Parcel) -> NoTrim {
       and not is_light_enough(rates, parcel, parts - 1)
   }
 
-  // A seller is told to shrink the box only if that can work, and otherwise no box would do better.
-  claim if result is :fits_if_smaller | :cheaper_if_smaller {
-    does_better(smallest_box, rates, parcel)
-  } else {
-    every box: Carton { not does_better(box, rates, parcel) }
+  // A seller is told to shrink the box only if that can work, and otherwise no box that holds the
+  // goods would do better.
+  claim if result is :fits_if_smaller | :cheaper_if_smaller | :no_room(true) {
+    least_box(parcel) is some(box) and has_room(box, parcel) and does_better(box, rates, parcel)
+  } else if result is not :too_small {
+    every box: Carton {
+      not (has_room(box, parcel) and does_better(box, rates, parcel))
+    }
   }
 
-  // Only a parcel that's refused is spoken of as one.
-  claim (result is :too_heavy(_) | :fits_if_smaller | :never_fits) == (rates.bill(parcel) is none)
+  // The goods are blamed just when they're the cause.
+  claim if result is not :too_heavy(_) {
+    (result is :too_small) == not has_room(parcel.box, parcel)
+  }
 
-  smallest = Parcel { ..parcel, box: smallest_box }
-  prove every box: Carton { not does_better(box, rates, smallest) } by {
-    smaller_never_raises_the_bill(rates.cards(), smallest, Parcel { ..parcel, box })
+  claim if result is not :too_heavy(_) | :too_small {
+    (result is :no_room(_)) == goods_rule_out_trims(rates.cards(), parcel)
+  }
+
+  // Only a parcel that's refused is spoken of as one. The two reasons about room suit either kind.
+  claim if result is not :too_small | :no_room(_) {
+    (result is :too_heavy(_) | :fits_if_smaller | :goods_never_fit | :never_fits)
+      == (rates.bill(parcel) is none)
   }
 
   most = rates.cards().map(card => card.max_weight).max() else panic("there are three cards")
   if parcel.weight > most { return :too_heavy(steps_up(parcel.weight.units, most.units)) }
+  if not parcel.holds_goods() { return :too_small }
 
-  size_matters = is_lower(rates.bill(smallest), rates.bill(parcel))
-  if rates.bill(parcel) is none {
-    return if size_matters { :fits_if_smaller } else { :never_fits }
+  least = Parcel { ..parcel, box: least_box(parcel) else panic("goods that fit have a snug box") }
+  prove every box: Carton {
+    if has_room(box, parcel) { not does_better(box, rates, least) }
+  } by {
+    smaller_never_raises_the_bill(rates.cards(), least, Parcel { ..parcel, box })
   }
 
-  if size_matters { return :cheaper_if_smaller }
+  bill = rates.bill(parcel)
+  can_shrink = is_lower(rates.bill(least), bill)
+  if goods_rule_out_trims(rates.cards(), parcel) { return :no_room(can_shrink) }
+  if can_shrink {
+    return if bill is none { :fits_if_smaller } else { :cheaper_if_smaller }
+  }
+
+  // If a smaller box would still do better, it's one that the goods don't fit in.
+  size_matters = is_lower(rates.bill(Parcel { ..parcel, box: smallest_box }), bill)
+  if bill is none {
+    return if size_matters { :goods_never_fit } else { :never_fits }
+  }
+
+  if size_matters { return :snug_enough }
+
   carrier = rates.cheapest(parcel).first() else panic("a bill has a carrier")
   if measure(rates.card(carrier), parcel).size_weight <= parcel.weight {
     :paying_for_weight

@@ -107,6 +107,14 @@ pub fn smallest_trim(cards: [RateCard], parcel: Parcel, to_beat: Usd?) -> Trim? 
   better(better(by_length, by_width), by_height)
 }
 
+// Some trim would help if the box were empty, and none does with the goods in it.
+pub fn goods_rule_out_trims(cards: [RateCard], parcel: Parcel) -> Bool {
+  bill = lowest_price(cards, parcel)
+  parcel.goods is not none
+    and smallest_trim(cards, parcel, bill) is none
+    and smallest_trim(cards, Parcel { ..parcel, goods: none }, bill) is not none
+}
+
 // The trim leaves a box that holds the goods, and whose price really is the lower one that it
 // gives.
 spec fn keeps_its_promise(trim: Trim, cards: [RateCard], parcel: Parcel, to_beat: Usd?) -> Bool {

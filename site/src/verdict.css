@@ -12,6 +12,18 @@ p { margin: 0; }
 .answer .nobody { color: var(--refused); font: 700 1.7rem/1.4 var(--font-heading); }
 .so-far { color: var(--muted-foreground); }
 
+.answer .too-small {
+  display: flex;
+  gap: 0.5rem;
+  align-items: center;
+  margin-top: 0.4rem;
+  padding: 0.6rem 1rem;
+  border-radius: 8px;
+  background: var(--refused-wash);
+  font-size: 1rem;
+  font-weight: 600;
+}
+
 .tip {
   display: grid;
   gap: 0.35rem;

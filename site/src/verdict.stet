@@ -42,6 +42,11 @@ view Cheapest() {
       <h2 class="eyebrow">"Over the limits"</h2>
       <p class="nobody">"No carrier takes this parcel."</p>
     }
+    if not desk.parcel.holds_goods() {
+      <p class="too-small">
+        <Icon name={icons.triangle_alert}/>"This box is too small for your goods and their padding."
+      </p>
+    }
   </div>
 }
 

@@ -1,4 +1,5 @@
 import test_tabs { css, open_tab }
+import ./helpers { type_goods }
 
 with test_tabs
 
@@ -82,4 +83,37 @@ test "a parcel isn't told to shrink when no box would be taken" {
   tab.type("Girth limit (in)", "0.01")
   tab.click("Save rates")
   expect tab.texts(css(".no-trim p")) == ["No carrier takes this weight in a box of any size."]
+}
+
+const no_room = "Every trim that would help leaves too little room for your goods."
+const too_small = "This box is too small for your goods and their padding."
+
+test "goods that rule out every trim are given as the reason, until they're blanked" {
+  tab = open_tab("/?a=23&b=23&c=2&lb=7&ga=21&gb=21&gc=1&pad=0.5&zone=far")
+  expect tab.texts(css(".bill, .headline, .no-trim p"))
+    == ["$17.36", "{no_room} It has to shrink on more than one side."]
+  expect tab.texts(css(".own-trim"))
+    == ["No trim to one side helps", "Your goods rule out a trim", "No trim to one side helps"]
+
+  type_goods(tab, "", "", "", "0.5")
+  expect tab.has_text(css(".headline"), "Take 1 in off the 2 in side")
+}
+
+test "an exact fit has no warning, and a box that's too small has one beside its bill" {
+  tab = open_tab("/?a=12&b=10&c=8&lb=2&ga=11&gb=9&gc=7&pad=0.5&zone=midway")
+  expect tab.texts(css(".bill, .too-small, .headline, .no-trim p")) == ["$10.53", no_room]
+
+  tab.type("Goods side C", "7.01")
+  expect tab.texts(css(".bill, .too-small, .headline")) == ["$10.53", too_small]
+  expect tab.count(css(".own-trim b, .staircase, .offcut")) == 0
+}
+
+test "a refused box isn't told to shrink when its snug box is refused too" {
+  tab = open_tab("/?a=110&b=10&c=10&lb=20&ga=107&gb=6&gc=6&pad=1&zone=nearby")
+  expect tab.texts(css(".nobody, .headline, .no-trim p"))
+    == ["No carrier takes this parcel.", no_room]
+
+  tab.type("Padding", "0.5")
+  expect tab.texts(css("tbody td"))
+    == ["2 in off the 110 in side", "Tortoise Freight", "$80.05", "–", "Try"]
 }
