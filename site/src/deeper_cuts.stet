@@ -35,7 +35,11 @@ pub view DeeperCuts() {
         "The bill falls in steps. Here's each one, up to {inches(look_ahead)} past the smallest trim."
       </p>
     </header>
-    <Staircase bill={desk.rates.bill(desk.parcel)} offers={desk.offers}/>
+    <Staircase
+      bill={desk.rates.bill(desk.parcel)}
+      offers={desk.offers}
+      deepest={desk.parcel.goods?.deepest_cut(desk.parcel.box)}
+    />
     <div class="listing">
       <data_table.Table table={@table} label="Trims that lower the bill">
         view cell(offer, field) { <OfferCell offer={offer} field={field}/> }

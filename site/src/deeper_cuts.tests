@@ -107,6 +107,16 @@ test "only the trims that leave room for the goods are offered, also from the ad
   }
 }
 
+test "the chart's line stops at the deepest cut that the goods allow" {
+  tab = open_tab("/")
+  type_goods(tab, "5", "20.2", "10", "1")
+
+  // That's 2 inches, which is half of the way across.
+  expect (tab.attribute(css(".staircase polyline"), "points") else "").ends_with(" 202,196")
+  type_goods(tab, "1", "1", "1", "1")
+  expect (tab.attribute(css(".staircase polyline"), "points") else "").ends_with(" 342,196")
+}
+
 test "a trim is offered even if the goods then have to be turned" {
   tab = open_tab("/?a=12&b=12&c=11&lb=2&ga=12&gb=11&gc=9&pad=0&zone=midway")
   expect tab.texts(css(".bill")) == ["$13.78"]

@@ -25,6 +25,19 @@ pub fn Goods.fits_in(self, box: Carton) -> Bool {
   @padded(:length) <= box.length and @padded(:width) <= box.width and @padded(:height) <= box.height
 }
 
+// The most that can come off any one side. That side may end up along any of the goods' three.
+pub fn Goods.deepest_cut(self, box: Carton) -> Inches {
+  var deepest: Inches = 0
+  for edge in Edge.all {
+    for lies_along in Edge.all {
+      cut = box.side(edge) - @padded(lies_along)
+      if cut > deepest and @fits_in(box.trimmed(edge, cut)) { deepest = cut }
+    }
+  }
+
+  deepest
+}
+
 // The parcel's goods, if it has any, would go in this box.
 pub spec fn has_room(box: Carton, parcel: Parcel) -> Bool {
   goods = parcel.goods else return true

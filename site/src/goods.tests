@@ -1,3 +1,6 @@
+import random
+import ./helpers { ordinary_parcel, with_ordinary_goods }
+
 const vase = Goods { size: Carton(5, 20.2, 10), padding: 1 }
 
 test "the snug box has the padding twice on each side, longest first" {
@@ -19,4 +22,21 @@ test "an exact fit holds, and a hundredth less on any side doesn't" {
 
 test "goods are never slanted to fit" {
   expect not Goods { size: Carton(11, 0.1, 0.1), padding: 0 }.fits_in(Carton(10, 10, 10))
+}
+
+test "the deepest cut may need the goods turned" {
+  expect Goods { size: Carton(12, 11, 9), padding: 0 }.deepest_cut(Carton(12, 12, 11)) == 3
+}
+
+test "some side can spare the deepest cut, and none a hundredth more" (seed: Int) {
+  var rng = random.new(seed)
+  empty = ordinary_parcel(edit rng)
+  parcel = with_ordinary_goods(edit rng, empty)
+  deepest = parcel.goods?.deepest_cut(parcel.box) else panic("it has goods")
+  expect can_spare(parcel, deepest) == parcel.holds_goods()
+  expect not can_spare(parcel, deepest + 0.01)
+}
+
+fn can_spare(parcel: Parcel, cut: Inches) -> Bool {
+  Edge.all.any(edge => cut < parcel.box.side(edge) and parcel.trimmed(edge, cut).holds_goods())
 }

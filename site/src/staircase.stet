@@ -25,12 +25,14 @@ fn Scale.ticks(self) -> List<Inches> {
   List.filled_by(whole_inches / gap + 1, i => Inches(i * gap))
 }
 
-// A parcel that has no bill yet has no line until the first trim that makes it fit.
-fn steps(scale: Scale, bill: Usd?, offers: [Offer]) -> Text {
+// A parcel that has no bill yet has no line until the first trim that makes it fit, and no line
+// goes past the deepest cut that the goods allow.
+fn steps(scale: Scale, bill: Usd?, offers: [Offer], deepest: Inches?) -> Text {
+  end = min(deepest else scale.reach, scale.reach)
   var points = List<Text>()
   for i in 0..=offers.size {
     from = if i == 0 { Inches(0) } else { offers[i - 1].trim.cut }
-    to = offers.get(i)?.trim.cut else scale.reach
+    to = offers.get(i)?.trim.cut else end
     price = if i == 0 { bill else continue } else { offers[i - 1].trim.price }
     points.push("{scale.x(from)},{scale.y(price)} {scale.x(to)},{scale.y(price)}")
   }
@@ -38,7 +40,7 @@ fn steps(scale: Scale, bill: Usd?, offers: [Offer]) -> Text {
   points.join(" ")
 }
 
-pub view Staircase(bill: Usd?, offers: [Offer]) {
+pub view Staircase(bill: Usd?, offers: [Offer], deepest: Inches?) {
   first = offers.first() else return
   last = offers.last() else return
   scale = Scale {
@@ -60,7 +62,7 @@ pub view Staircase(bill: Usd?, offers: [Offer]) {
       <text class="cut" x={scale.x(tick)} y={axis + 15.0}>{inches(tick)}</text>
     }
     <text x={(left + right) / 2.0} y={axis + 34.0}>"Taken off one side"</text>
-    <polyline points={steps(scale, bill, offers)}/>
+    <polyline points={steps(scale, bill, offers, deepest)}/>
     for offer in offers key offer.trim.cut {
       <circle
         data-carrier={offer.carrier}
