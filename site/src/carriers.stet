@@ -7,6 +7,11 @@ pub table Carrier | title: Str           | motto: Str {
   tortoise        | "Tortoise Freight"   | "Big and bulky"
 }
 
+// Names all of those that tie for a price.
+pub fn titles(carriers: [Carrier]) -> Text {
+  carriers.map(carrier => Text(carrier.title)).join(" or ")
+}
+
 pub fn Carrier.standard_card(self) -> RateCard {
   match self {
     :magpie => magpie_card

@@ -4,7 +4,7 @@ import storage
 import ./carriers { Carrier }
 import ./entry { Entry, usual_padding }
 import ./offers { find_offers }
-import ./parcel { Zone }
+import ./parcel { Carton, Zone }
 import ./rate_card { RateCard }
 import ./rates { Rates }
 import ./samples { Sample }
@@ -25,7 +25,7 @@ pub live rates = @saved.value
 pub live are_rates_unreadable = @saved.is_unreadable
 pub live offers = find_offers(@rates, @parcel)
 
-// What was typed before a run of trims, to go back to.
+// What was typed before a run of trims and changes of box, to go back to.
 pub var untrimmed: Entry? = none
 
 pub fn enter(typed: Entry) {
@@ -38,9 +38,12 @@ pub fn save_card(carrier: Carrier, card: RateCard) {
   @saved.change(it => it.set_card(carrier, card))
 }
 
-pub fn try_trim(trim: Trim) {
+pub fn try_trim(trim: Trim) { try_out(@entry.trimmed(trim.edge, trim.cut) else return) }
+pub fn use_box(box: Carton) { try_out(@entry.with_box(box)) }
+
+fn try_out(resized: Entry) {
   original = @untrimmed else @entry
-  enter(@entry.trimmed(trim.edge, trim.cut) else return)
+  enter(resized)
   @untrimmed = original
 }
 

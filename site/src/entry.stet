@@ -152,6 +152,16 @@ pub fn Entry.trimmed(self, edge: Edge, cut: Inches) -> Entry? {
   @with_text(field, plain(side - cut))
 }
 
+pub fn Entry.with_box(self, box: Carton) -> Entry {
+  claim result == Entry { ..self, a: result.a, b: result.b, c: result.c }
+  claim if @parcel() is some(parcel) { result.parcel() == Parcel { ..parcel, box } }
+
+  proof side_reads_back(box.length)
+  proof side_reads_back(box.width)
+  proof side_reads_back(box.height)
+  Entry { ..self, a: plain(box.length), b: plain(box.width), c: plain(box.height) }
+}
+
 fn read_sides(a: Str, b: Str, c: Str) -> Carton? {
   Carton(try read_side(a), try read_side(b), try read_side(c))
 }

@@ -1,9 +1,12 @@
 // The answer that the seller came for: who's cheapest, and how little would make it cheaper.
 import icons { Icon }
 import ./box_picture { BoxPicture }
+import ./carriers { titles }
 import ./desk
 import ./no_trim { why_none }
 import ./offers { Offer, steepest_later }
+import ./parcel { Carton }
+import ./snug_panel { SnugPanel }
 import ./trimming { Trim }
 import ./units { dollars }
 
@@ -20,23 +23,24 @@ pub view Verdict() {
           <p>{why_none(desk.rates, desk.parcel).text()}</p>
         </div>
       }
+      if desk.parcel.goods is some(goods) { <SnugPanel goods={goods}/> }
     </div>
     <BoxPicture box={desk.parcel.box} trim={desk.offers.first()?.trim}/>
   </section>
 }
 
 view Cheapest() {
-  live names = desk.rates.cheapest(desk.parcel).map(carrier => Text(carrier.title))
+  live winners = desk.rates.cheapest(desk.parcel)
 
   <div class="answer" role="status">
     if desk.rates.bill(desk.parcel) is some(bill) {
       <h2 class="eyebrow">
-        if @names.size > 1 { "Tied for cheapest" } else { "Cheapest" }
+        if @winners.size > 1 { "Tied for cheapest" } else { "Cheapest" }
       </h2>
       <p>
         <strong class="bill">{dollars(bill)}</strong>
         " with "
-        <b class="winner">{@names.join(" or ")}</b>
+        <b class="winner">{titles(@winners)}</b>
       </p>
     } else {
       <h2 class="eyebrow">"Over the limits"</h2>

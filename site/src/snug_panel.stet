@@ -1,0 +1,46 @@
+// The smallest box that holds the goods, and how its price compares.
+import ./carriers { titles }
+import ./desk
+import ./goods { Goods }
+import ./parcel { Carton, Edge }
+import ./snug { price_snug }
+import ./units { Usd, dollars, plain }
+
+pub view SnugPanel(goods: Goods) {
+  sides = Edge.all.map(edge => plain(goods.padded(edge))).join(" × ")
+  priced = price_snug(desk.rates, desk.parcel)
+
+  <div class="snug">
+    <div>
+      <h2 class="eyebrow">"The snug box"</h2>
+      <p class="snug-sides">"{sides} in"</p>
+    </div>
+    <p class="snug-price">
+      if priced is some(snug) {
+        <b>{dollars(snug.bill)}</b>
+        " with {titles(snug.carriers)}{difference(snug.saving)}."
+      } else {
+        "No carrier takes it."
+      }
+    </p>
+    if priced is some(snug) and snug.is_offered { <UseBoxButton box={snug.box}/> }
+  </div>
+}
+
+fn difference(saving: Usd?) -> Text {
+  amount = saving else return ""
+  if amount == 0 { return ", the same as now" }
+  if amount > 0 { ", which saves {dollars(amount)}" } else { ", which is {dollars(-amount)} more" }
+}
+
+pub view UseBoxButton(box: Carton, ...button) {
+  fn use_box() {
+    desk.use_box(box)
+    Window.focus("verdict")
+  }
+
+  // A trim moves this button, which could bring it under the second half of a double click.
+  <button ... on.click={if event.click_count <= 1 { use_box() }}>
+    "Use this box"
+  </button>
+}
