@@ -1,15 +1,30 @@
-// Draws the box in proportion, with the slice that a trim would take off.
+// Draws the box in proportion, with the goods inside and the slice that a trim would take off.
+import ./goods { Goods }
 import ./parcel { Carton, Edge }
-import ./projection { Block, Camera, Face, Spot, offcut, picture_height, picture_width, whole }
+import ./projection {
+  Block, Camera, Face, Spot, offcut, packed, picture_height, picture_width, whole,
+}
 import ./trimming { Trim }
 import ./units { inches, plain }
 
-pub view BoxPicture(box: Carton, trim: Trim?) {
+pub view BoxPicture(box: Carton, goods: Goods?, trim: Trim?) {
   live camera = Camera(box)
+  live held: Carton? = if goods is some(given) and given.fits_in(box) { given.size } else { none }
+  live contents = @held.map(size => ", holding goods of {size.text()}") else ""
 
-  <svg viewBox="0 0 {picture_width} {picture_height}" role="img" aria-label="A box of {box.text()}">
-    <g class="cardboard"><Faces camera={@camera} block={whole(box)}/></g>
-    <Wrapping camera={@camera} corner={whole(box).to}/>
+  <svg
+    viewBox="0 0 {picture_width} {picture_height}"
+    role="img"
+    aria-label="A box of {box.text()}{@contents}"
+  >
+    if @held is some(size) {
+      <FarWalls camera={@camera} corner={whole(box).to}/>
+      <g class="goods"><Faces camera={@camera} block={packed(size, box, trim)}/></g>
+    }
+    <g class="cardboard" class.see-through={@held is not none}>
+      <Faces camera={@camera} block={whole(box)}/>
+    </g>
+    if @held is none { <Wrapping camera={@camera} corner={whole(box).to}/> }
     if trim is some(Trim { edge, cut, .. }) {
       <g class="offcut"><Faces camera={@camera} block={offcut(box, edge, cut)}/></g>
     }
@@ -23,6 +38,24 @@ view Faces(camera: Camera, block: Block) {
   for face in Face.all {
     <polygon data-face={face} points={camera.outline(block, face)}/>
   }
+}
+
+// The floor and the two walls that show behind the goods.
+view FarWalls(camera: Camera, corner: Spot) {
+  <g class="cardboard">
+    for face in Face.all {
+      to = match face {
+        :top => Spot { ..corner, up: 0.0 }
+        :front => Spot { ..corner, across: 0.0 }
+        :flank => Spot { ..corner, along: 0.0 }
+      }
+
+      <polygon
+        data-face={face}
+        points={camera.outline(Block { from: Spot(0.0, 0.0, 0.0), to }, face)}
+      />
+    }
+  </g>
 }
 
 // The tape and the address sticker are only there to make it look like a parcel.

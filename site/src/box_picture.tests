@@ -22,3 +22,15 @@ test "the picture labels each side, and marks the one to trim" {
   tab.click("Kettlebell")
   expect tab.count(css(".offcut")) == 0
 }
+
+test "the goods are drawn inside the box only while they fit" {
+  tab = open_tab("/?a=12&b=10&c=8&lb=2&ga=9&gb=11&gc=7&pad=0.5&zone=midway")
+  inside = Block { from: Spot(0.5, 0.5, 0.5), to: Spot(11.5, 9.5, 7.5) }
+  expect tab.attribute(css(".goods [data-face=top]"), "points")
+    == Camera(Carton(12, 10, 8)).outline(inside, :top)
+  expect tab.attribute(css(".verdict > svg"), "aria-label")
+    == "A box of 12 × 10 × 8 in, holding goods of 11 × 9 × 7 in"
+
+  tab.type("Padding", "0.51")
+  expect tab.count(css(".goods")) == 0
+}

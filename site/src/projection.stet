@@ -1,5 +1,6 @@
 // The geometry of a box seen from one corner, scaled to fill its picture.
 import ./parcel { Carton, Edge }
+import ./trimming { Trim }
 import ./units { Inches }
 
 pub const picture_width = 400.0
@@ -32,6 +33,22 @@ pub fn offcut(box: Carton, edge: Edge, cut: Inches) -> Block {
   }
 
   Block { ..whole(box), from }
+}
+
+// Where goods of this size lie: in the middle of what the trim would leave, with their longest side
+// along its longest, and so on.
+pub fn packed(size: Carton, box: Carton, trim: Trim?) -> Block {
+  var room = Edge.all.map(edge => Inches(box.side(edge)))
+  if trim is some(made) { room[Int(made.edge)] -= made.cut }
+
+  var from = [0.0; 3], to = [0.0; 3]
+  for rank, axis in [0, 1, 2].sorted_by(axis => -room[axis]) {
+    side = size.side(Edge.all[rank])
+    from[axis] = F64(room[axis] - side) / 2.0
+    to[axis] = F64(room[axis] + side) / 2.0
+  }
+
+  Block { from: Spot(from[0], from[1], from[2]), to: Spot(to[0], to[1], to[2]) }
 }
 
 pub type Face = top | front | flank

@@ -25,7 +25,7 @@ pub view Verdict() {
       }
       if desk.parcel.goods is some(goods) { <SnugPanel goods={goods}/> }
     </div>
-    <BoxPicture box={desk.parcel.box} trim={desk.offers.first()?.trim}/>
+    <BoxPicture box={desk.parcel.box} goods={desk.parcel.goods} trim={desk.offers.first()?.trim}/>
   </section>
 }
 
