@@ -1,5 +1,6 @@
 // What a seller wants to send. A box forgets the order in which its sides were given, so nothing
 // that's worked out from it can depend on that order.
+import json { Json }
 import ./goods { Goods }
 import ./units { Inches, Side, Weight, plain }
 
@@ -17,6 +18,7 @@ pub fn Zone.number(self) -> Int { Int(self) + 1 }
 pub data Parcel { box: Carton, weight: Weight, zone: Zone, goods: Goods? = none }
 
 pub data Carton { length: Side, width: Side, height: Side } where length >= width >= height
+Carton is Json
 
 pub type Edge = length | width | height
 
