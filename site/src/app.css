@@ -30,7 +30,7 @@ footer { font-size: 0.85rem; text-align: center; }
   text-align: center;
 }
 
-@media (width > 70rem) and (height > 50rem) {
+@media (width > 70rem) and (height > 44rem) {
   .inputs { position: sticky; top: 1rem; }
 }
 

@@ -3,6 +3,7 @@ import ./carrier_panel { CarrierPanels }
 import ./deeper_cuts { DeeperCuts }
 import ./desk
 import ./glossary { Glossary }
+import ./my_boxes { MyBoxes }
 import ./parcel_form { ParcelForm, Samples }
 import ./verdict { Verdict }
 
@@ -36,13 +37,14 @@ view Page() {
       }
       <div class="results" class.stale={not desk.is_complete} inert={not desk.is_complete}>
         <Verdict/>
+        <MyBoxes/>
         <CarrierPanels/>
         if not desk.offers.is_empty() { <DeeperCuts key={desk.parcel.box.text()}/> }
       </div>
       <Glossary/>
     </div>
     <footer>
-      "The carriers and their rates are invented. Rates that you edit stay in this browser."
+      "The carriers and their rates are invented. Rates that you edit and boxes that you keep stay in this browser."
     </footer>
   </main>
   <dialog.ConfirmDialog/>

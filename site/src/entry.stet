@@ -91,8 +91,7 @@ pub fn Entry.parcel(self) -> Parcel? {
     }
   }
 
-  box = try read_sides(@a, @b, @c)
-  var parcel = Parcel { box, weight: try read_weight(@weight), zone: try @zone }
+  var parcel = Parcel { box: try @box(), weight: try read_weight(@weight), zone: try @zone }
   if @has_goods() {
     size = try read_sides(@goods_a, @goods_b, @goods_c)
     parcel.goods = Goods { size, padding: try read_padding(@padding) }
@@ -100,6 +99,8 @@ pub fn Entry.parcel(self) -> Parcel? {
 
   parcel
 }
+
+pub fn Entry.box(self) -> Carton? { read_sides(@a, @b, @c) }
 
 pub fn Entry.has_goods(self) -> Bool {
   not (@goods_a.is_blank() and @goods_b.is_blank() and @goods_c.is_blank())

@@ -1,6 +1,7 @@
 // The fields that describe a parcel, laid out as a shipping label.
 import ./desk
 import ./entry { Entry, Field, goods_fields, side_fields }
+import ./my_boxes { KeepButton }
 import ./parcel { Zone }
 import ./samples { Sample }
 
@@ -13,6 +14,7 @@ pub view ParcelForm() {
       </div>
       <small class="muted">"Outside measurements, in any order."</small>
       for field in side_fields { <Advice field={field}/> }
+      <KeepButton/>
     </div>
     <div class="part">
       <NumberField field={:weight}/>

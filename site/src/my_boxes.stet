@@ -1,0 +1,134 @@
+// The seller's own boxes, which are kept in the browser and priced for the parcel in the form.
+import icons { Icon }
+import storage
+import extra/data_table
+import ./carriers { titles }
+import ./desk
+import ./parcel { Carton }
+import ./ranking { Candidate, best_box, rank_boxes }
+import ./shelf { Keeping, Shelf, max_boxes }
+import ./snug_panel { UseBoxButton }
+import ./units { dollars }
+
+// This has a slot of its own, so that damage to it can't touch the rates.
+live saved = storage.slot("boxes", Shelf())
+live boxes = @saved.value.boxes
+
+pub view KeepButton() {
+  var last: (Carton, Keeping)? = none
+
+  fn keep() {
+    box = desk.entry.box() else return
+    @last = (box, @saved.change(shelf => shelf.keep(box)))
+  }
+
+  <div class="keep">
+    <button
+      class="small"
+      disabled={desk.entry.box() is none}
+      on.click={if event.click_count <= 1 { keep() }}
+    >
+      <Icon name={icons.bookmark_plus}/>"Keep this box"
+    </button>
+    <small role="status">
+      if @last is some((box, keeping)) and box == desk.entry.box() {
+        if @saved.has_failed {
+          "This browser couldn't save your boxes."
+        } else {
+          "{news(box, keeping, @boxes)}"
+        }
+      }
+    </small>
+  </div>
+}
+
+// What came of keeping a box, for as long as that's still true of the list.
+fn news(box: Carton, keeping: Keeping, kept: [Carton]) -> Text {
+  match (keeping, kept.has(box)) {
+    (:added, true) => "Added to My boxes."
+    (_, true) => "Already in My boxes."
+    (:full, false) if kept.size == max_boxes =>
+      "You can keep up to {max_boxes} boxes. Remove one first."
+    else => ""
+  }
+}
+
+// The order is the ranking, so there's nothing to sort by.
+const columns = [
+  data_table.column("box", "Box", cell_class: "wrap", has_data: false),
+  data_table.column("bill", "Bill", has_data: false),
+  data_table.column("with", "Carrier", cell_class: "wrap", has_data: false),
+  data_table.actions_column("Use or remove", width: 170),
+]
+
+pub view MyBoxes() {
+  <section id="my-boxes" class="paper" aria-label="My boxes" tabindex="-1">
+    <header>
+      <h2>"My boxes"</h2>
+      <p class="muted">
+        if @boxes.is_empty() {
+          "Press “Keep this box” for each size that you stock, and compare them here."
+        } else {
+          "{@boxes.size} of {max_boxes}, cheapest first at this weight and zone."
+        }
+      </p>
+    </header>
+    if @saved.is_unreadable {
+      <p class="alert warning">"Your saved list of boxes couldn't be read."</p>
+    }
+    if not @boxes.is_empty() { <Ranking/> }
+  </section>
+}
+
+view Ranking() {
+  live ranked = rank_boxes(desk.rates, desk.parcel, @boxes)
+  live best = best_box(@ranked, desk.parcel)
+  live table = data_table.table(@ranked, listed => listed.box.text(), columns)
+
+  <data_table.Table table={@table} label="My boxes, cheapest first">
+    view cell(listed, field) {
+      <BoxCell listed={listed} field={field} is_best={listed.box == @best}/>
+    }
+  </data_table.Table>
+}
+
+view BoxCell(listed: Candidate, field: Str, is_best: Bool) {
+  match field {
+    "box" => {
+      <span class="size">{listed.box.text()}</span>
+      if is_best { " " <span class="badge success">"Best of your boxes"</span> }
+    }
+    "bill" => match listed.outcome {
+      :priced(bill, _) => <b>{dollars(bill)}</b>
+      :too_small => <span class="unusable">"Too small"</span>
+      :refused => <span class="unusable">"Refused"</span>
+    }
+    "with" => if listed.outcome is :priced(_, takers) { "{titles(takers)}" }
+    else => <div class="buttons">
+      if listed.outcome is :priced(_, _) {
+        <UseBoxButton
+          box={listed.box}
+          class="small"
+          aria-label="Use this box, {listed.box.text()}"
+        />
+      }
+      <RemoveButton box={listed.box}/>
+    </div>
+  }
+}
+
+view RemoveButton(box: Carton) {
+  fn remove(unwanted: Carton) {
+    @saved.change(shelf => shelf.remove(unwanted))
+    Window.focus("my-boxes")
+  }
+
+  // The next row takes this one's place at once, so a double click would otherwise remove both.
+  <button
+    class="small ghost icon"
+    aria-label="Remove {box.text()}"
+    on.click={if event.click_count <= 1 { remove(box) }}
+  >
+    <Icon name={icons.trash_2}/>
+  </button>
+}

@@ -1,0 +1,186 @@
+import test_tabs { BrowserTab, css, open_tab, wait }
+import ./helpers { type_goods, type_parcel }
+
+with test_tabs
+
+fn keep(tab: BrowserTab, a: Int, b: Int, c: Int) {
+  type_parcel(tab, "{a}", "{b}", "{c}", "2")
+  tab.click("Keep this box")
+}
+
+fn sizes(tab: BrowserTab) -> List<Text> { tab.texts(css("#my-boxes .size")) }
+
+fn rows(tab: BrowserTab) -> List<Text> {
+  tab.texts(css("#my-boxes tbody td"))
+    .chunks(4)
+    .map(row => row.filter(cell => cell != "").join(", "))
+}
+
+fn stocked_tab() -> BrowserTab {
+  tab = open_tab("/")
+  for (a, b, c) in [
+    (12, 12, 12), (12, 9, 8), (24, 8, 6), (10, 10, 10), (14, 10, 6), (110, 10, 10), (6, 14, 10),
+  ] {
+    keep(tab, a, b, c)
+  }
+
+  tab
+}
+
+test "kept boxes outlast a reload, and are ranked for the goods" {
+  tab = stocked_tab()
+  expect sizes(tab).size == 6
+  tab.reload()
+  type_parcel(tab, "16", "12", "10", "2")
+  expect tab.count(css("#my-boxes .badge")) == 0
+
+  type_goods(tab, "9", "6", "4", "1")
+  expect tab.texts(css(".bill, .snug-sides, .snug b")) == ["$15.52", "11 × 8 × 6 in", "$8.15"]
+  expect rows(tab) == [
+    "14 × 10 × 6 in Best of your boxes, $9.89, Magpie Post, Use this box",
+    "12 × 9 × 8 in, $9.89, Magpie Post, Use this box",
+    "12 × 12 × 12 in, $14.44, Magpie Post, Use this box",
+    "24 × 8 × 6 in, $15.45, Jackrabbit Express, Use this box",
+    "10 × 10 × 10 in, Too small",
+    "110 × 10 × 10 in, Refused",
+  ]
+}
+
+test "each row's button gets that row's price, changes just the sides, and can be undone" {
+  tab = stocked_tab()
+  rest = "lb=2&ga=9&gb=6&gc=4&pad=1&zone=midway"
+  tab.visit("/?a=16&b=12&c=10&{rest}")
+  for row in tab.texts(css("#my-boxes tbody td"))[..16].chunks(4) {
+    size = row[0].replace(" Best of your boxes", "")
+    tab.click("Use this box, {size}")
+    wait(1s)
+    expect tab.texts(css(".bill, .winner")) == row[1..3]
+    [a, _, b, _, c, _] = size.words().list() else panic("a size has three sides")
+    expect tab.address() == "/?a={a}&b={b}&c={c}&{rest}"
+    tab.click("Undo trims")
+    expect tab.texts(css(".bill")) == ["$15.52"]
+  }
+}
+
+test "the list follows the weight, the zone and the rates, and names carriers that tie" {
+  tab = open_tab("/")
+  keep(tab, 5, 6, 4)
+  expect rows(tab) == ["6 × 5 × 4 in, $7.06, Magpie Post, Use this box"]
+  tab.type("Weight", "35")
+  tab.type("Destination", "Zone 1: Same city")
+  expect rows(tab) == ["6 × 5 × 4 in, $20.32, Jackrabbit Express, Use this box"]
+
+  // 0.89 + 35 × 0.53 is 19.44, and 4.53% of that is 0.88.
+  tab.click("Edit rates for Magpie Post")
+  tab.type("Zone 1 base ($)", "0.89")
+  tab.type("Fuel surcharge (%)", "4.53")
+  tab.click("Save rates")
+  expect rows(tab) == ["6 × 5 × 4 in, $20.32, Magpie Post or Jackrabbit Express, Use this box"]
+}
+
+test "keeping takes the sides that are in the form, and needs nothing else" {
+  tab = open_tab("/?a=5&b=6")
+  expect tab.is_disabled("Keep this box")
+  tab.type("Side C", "4")
+  tab.click("Keep this box")
+  tab.click("Duvet")
+  expect sizes(tab) == ["6 × 5 × 4 in"]
+}
+
+test "a 21st box is refused with a reason, until another is removed" {
+  set_time_limit(120s)
+  tab = open_tab("/")
+  for length in 1..=20 { keep(tab, length, 1, 1) }
+  expect tab.texts(css(".keep small")) == ["Added to My boxes."]
+  keep(tab, 1, 1, 20)
+  expect tab.texts(css(".keep small")) == ["Already in My boxes."]
+
+  reason = "You can keep up to 20 boxes. Remove one first."
+  keep(tab, 21, 1, 1)
+  expect tab.is_visible(reason) and sizes(tab).size == 20
+  tab.click("Remove 1 × 1 × 1 in")
+  expect not tab.is_visible(reason)
+  tab.click("Keep this box")
+  expect sizes(tab) == List.filled_by(20, i => "{i + 2} × 1 × 1 in")
+}
+
+test "a double click removes one box, and the focus stays with the list" {
+  tab = open_tab("/")
+  for length in 1..=2 { keep(tab, length, 1, 1) }
+  tab.double_click("Remove 1 × 1 × 1 in")
+  expect sizes(tab) == ["2 × 1 × 1 in"]
+  tab.click("Remove 2 × 1 × 1 in")
+  expect sizes(tab) == [] and tab.is_focused(css("#my-boxes"))
+}
+
+test "two tabs keep each other's boxes, and don't bring back one that's been removed" {
+  (first, second) = (open_tab("/"), open_tab("/"))
+  keep(first, 1, 1, 1)
+  keep(second, 2, 2, 2)
+  first.click("Remove 1 × 1 × 1 in")
+  keep(second, 3, 3, 3)
+  expect sizes(first) == ["2 × 2 × 2 in", "3 × 3 × 3 in"] and sizes(second) == sizes(first)
+}
+
+const one_box = `{"length":1,"width":1,"height":1}`
+
+test "a tab that hasn't yet heard of another's box doesn't lose it" {
+  tab = open_tab("/")
+  keep(tab, 2, 2, 2)
+  both = `{"boxes":[{"length":2,"width":2,"height":2},` + one_box + "]}"
+  type_parcel(tab, "3", "3", "3", "2")
+  tab.store(:local, "boxes", both, is_heard: false)
+  tab.click(each("Keep this box", "Remove 2 × 2 × 2 in"))
+  tab.reload()
+  expect sizes(tab).has("1 × 1 × 1 in")
+}
+
+test "a damaged list is set aside with a warning, and leaves the saved rates alone" {
+  tab = open_tab("/")
+  tab.click("Edit rates for Magpie Post")
+  tab.type("Length fee ($)", "0")
+  tab.click("Save rates")
+  saved_rates = tab.stored(:local, "rates")
+
+  damage = each(
+    "damaged",
+    one_box.replace("1", "0"),
+    "{one_box},{one_box}",
+    `{"length":1,"width":2,"height":3}`,
+  )
+  tab.store(:local, "boxes", `{"boxes":[` + damage + "]}")
+  tab.reload()
+  expect tab.texts(css(".bill, .alert")) == ["$18.56", "Your saved list of boxes couldn't be read."]
+
+  tab.click("Keep this box")
+  expect sizes(tab) == ["22.2 × 14 × 8 in"] and tab.count(css(".alert")) == 0
+  expect tab.stored(:local, "rates") == saved_rates
+}
+
+test "a box that couldn't be saved isn't said to have been added, and can be tried again" {
+  tab = open_tab("/")
+  tab.set_storage_full(true)
+  tab.click("Keep this box")
+  expect tab.texts(css(".keep small")) == ["This browser couldn't save your boxes."]
+
+  tab.set_storage_full(false)
+  tab.click("Keep this box")
+  tab.reload()
+  expect sizes(tab) == ["22.2 × 14 × 8 in"]
+}
+
+test "a full list, with the smallest and largest goods, fits a phone, a tablet and a laptop" {
+  set_time_limit(120s)
+  tab = open_tab("/")
+  stock =
+    List.filled_by(20, i => `{"width":14.25,"height":10.25,"length":` + "{20 + i * 9}.25" + "}")
+  tab.store(:local, "boxes", `{"boxes":[` + stock.join(",") + "]}")
+  for width in [340, 768, 1130] {
+    tab.resize(width, 800)
+    for (side, padding) in [("0.01", "0"), ("998.99", "12")] {
+      type_goods(tab, side, side, side, padding)
+      expect sizes(tab).size == 20
+      expect not tab.overflows_horizontally(css("html, .snug, #my-boxes td"))
+    }
+  }
+}
