@@ -63,6 +63,11 @@ pub fn why_none(rates: Rates, parcel: Parcel) -> NoTrim {
     }
   }
 
+  // The reasons that don't speak of the goods would hold without them.
+  claim if result is :too_heavy(_) | :never_fits | :paying_for_weight | :at_lowest_price {
+    every box: Carton { not does_better(box, rates, parcel) }
+  }
+
   // The goods are blamed just when they're the cause.
   claim if result is not :too_heavy(_) {
     (result is :too_small) == not has_room(parcel.box, parcel)
@@ -96,8 +101,13 @@ pub fn why_none(rates: Rates, parcel: Parcel) -> NoTrim {
     return if bill is none { :fits_if_smaller } else { :cheaper_if_smaller }
   }
 
+  smallest = Parcel { ..parcel, box: smallest_box }
+  prove every box: Carton { not does_better(box, rates, smallest) } by {
+    smaller_never_raises_the_bill(rates.cards(), smallest, Parcel { ..parcel, box })
+  }
+
   // If a smaller box would still do better, it's one that the goods don't fit in.
-  size_matters = is_lower(rates.bill(Parcel { ..parcel, box: smallest_box }), bill)
+  size_matters = is_lower(rates.bill(smallest), bill)
   if bill is none {
     return if size_matters { :goods_never_fit } else { :never_fits }
   }

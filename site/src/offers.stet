@@ -8,7 +8,7 @@ import ./parcel { Carton, Edge, Parcel }
 import ./pricing { ChargeKind, Quote, price, quote }
 import ./rate_card { RateCard }
 import ./rates { Rates, is_lower, lowest_price }
-import ./trimming { Trim, price_drops, smallest_trim }
+import ./trimming { Trim, keeps_its_promise, price_drops, smallest_trim }
 import ./units { Inches, Usd, inches, pounds }
 
 // A deeper cut has to save this much more before it's pointed out.
@@ -105,6 +105,11 @@ pub proof fn trying_an_offer_gets_its_price(rates: Rates, entry: Entry, offer: O
 }
 
 fn offer_for(trim: Trim, rates: Rates, parcel: Parcel) -> Offer {
+  claim result.trim == trim
+  claim if keeps_its_promise(trim, rates.cards(), parcel, rates.bill(parcel)) {
+    is_true(result, rates, parcel)
+  }
+
   trimmed = parcel.trimmed(trim.edge, trim.cut)
   carrier = rates.cheapest(trimmed).first() else panic("a trim has a price")
   Offer {

@@ -1,7 +1,7 @@
 // What a seller wants to send. A box forgets the order in which its sides were given, so nothing
 // that's worked out from it can depend on that order.
 import json { Json }
-import ./goods { Goods }
+import ./goods { Goods, has_room }
 import ./units { Inches, Side, Weight, plain }
 
 pub table Zone | label: Str {
@@ -87,6 +87,10 @@ pub fn Parcel.trimmed(self, edge: Edge, cut: Inches) -> Parcel {
 }
 
 // Any box will do if no goods were given.
-pub fn Parcel.holds_goods(self) -> Bool { (@goods else return true).fits_in(@box) }
+pub fn Parcel.holds_goods(self) -> Bool {
+  claim result == has_room(@box, self)
+
+  (@goods else return true).fits_in(@box)
+}
 
 pub fn Carton.text(self) -> Text { "{plain(@length)} × {plain(@width)} × {plain(@height)} in" }

@@ -64,7 +64,9 @@ view NumberField(field: Field) {
   live is_wrong = desk.entry.problem(field) is not none
 
   <label>
-    <span>"{field.caption} " <span id="unit-{field.name}" class="muted">"({field.unit})"</span></span>
+    <span>
+      "{field.caption} " <span id="unit-{field.name}" class="muted">"({field.unit})"</span>
+    </span>
     <input
       inputmode="decimal"
       autocomplete="off"

@@ -64,6 +64,10 @@ pub fn price(card: RateCard, parcel: Parcel) -> Usd? {
   round_costs(unrounded_costs(card, parcel), card.fuel, card.money_rounding).total
 }
 
+pub proof fn goods_never_change_a_price(card: RateCard, parcel: Parcel) {
+  claim price(card, parcel) == price(card, Parcel { ..parcel, goods: none })
+}
+
 // In hundredths of a cent, which is exact. The largest box is billed as under 20 million pounds,
 // at under $1,000 each.
 type WeightCharge = Int where 0 <= it <= 20_000_000 * 1000 * 10_000

@@ -52,7 +52,11 @@ pub proof fn no_box_beats_the_snug_one(rates: Rates, parcel: Parcel, box: Carton
   claim not is_lower(rates.bill(Parcel { ..parcel, box }), price_snug(rates, parcel)?.bill)
 
   if parcel.goods?.snug_box() is some(snug) {
-    smaller_never_raises_the_bill(rates.cards(), Parcel { ..parcel, box: snug }, Parcel { ..parcel, box })
+    smaller_never_raises_the_bill(
+      rates.cards(),
+      Parcel { ..parcel, box: snug },
+      Parcel { ..parcel, box },
+    )
   }
 }
 

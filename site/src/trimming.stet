@@ -117,7 +117,12 @@ pub fn goods_rule_out_trims(cards: [RateCard], parcel: Parcel) -> Bool {
 
 // The trim leaves a box that holds the goods, and whose price really is the lower one that it
 // gives.
-spec fn keeps_its_promise(trim: Trim, cards: [RateCard], parcel: Parcel, to_beat: Usd?) -> Bool {
+pub spec fn keeps_its_promise(
+  trim: Trim,
+  cards: [RateCard],
+  parcel: Parcel,
+  to_beat: Usd?,
+) -> Bool {
   0 < trim.cut < parcel.box.side(trim.edge)
     and parcel.trimmed(trim.edge, trim.cut).holds_goods()
     and lowest_price(cards, parcel.trimmed(trim.edge, trim.cut)) == trim.price
