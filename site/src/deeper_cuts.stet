@@ -32,7 +32,8 @@ pub view DeeperCuts() {
     <header>
       <h2>"If you can spare a little more"</h2>
       <p class="muted">
-        "The bill falls in steps. Here's each one, up to {inches(look_ahead)} past the smallest trim."
+        which = if desk.parcel.goods is none { "each one" } else { "each that your goods allow" }
+        "The bill falls in steps. Here's {which}, up to {inches(look_ahead)} past the smallest trim."
       </p>
     </header>
     <Staircase

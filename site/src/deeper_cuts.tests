@@ -103,6 +103,7 @@ test "only the trims that leave room for the goods are offered, also from the ad
       "2 in off the 14 in side, Jackrabbit Express, $20.09",
     ]
     expect shown.count(css(".staircase circle")) == 2
+    expect shown.has_text(css(".results"), "Here's each that your goods allow, up to 3 in")
     expect shown.texts(css(".own-trim"))[0] == "$22.39 with 0.5 in off the 8 in side"
   }
 }
