@@ -38,6 +38,14 @@ The brief left these open:
 - **My boxes** run cheapest first, and ties go to the smaller volume, the shorter longest side and then the shorter middle side. With goods given, the first usable one is marked best. Then come those that are "Too small", and last any others that are "Refused", each in that same order of size.
 - **The address** carries the goods and the padding. A link that has neither opens with no goods, and one that has goods but has lost its padding asks for it.
 
+## Cutting in steps
+
+- **Cut in steps of**, beside the smallest trim, is 0.01 in, ¼ in, ½ in or 1 in. It starts at 0.01 in, and can still be changed when there's no trim.
+- **Each cut is rounded up** to a whole number of steps, whatever that leaves of the side. It goes on the side where it saves most, or the longer of two that save the same, and its price, saving, carrier and reason are those of the rounded cut. That goes for the smallest trim, each carrier's own, the deeper ones with their chart, and the picture. Trims that round to the same cut are listed once, and the deeper ones reach 3 in past the first that's offered.
+- **A rounded cut still has to leave a box that holds the goods.** If it would crush them, or take a whole side, the trim is the smallest whole number of steps that does help, on any side. If there's none but a finer cut would help, the page says so, and doesn't advise shrinking several sides.
+- **The choice is kept in the browser,** for all of its tabs, and isn't in the address. If what's kept can't be read, it's 0.01 in. Picking an example leaves it alone. Changing it leaves the form and "Undo trims" alone, and goes back to the first page of deeper trims.
+- **The step never changes what a box costs,** so the snug box and My boxes are the same at every step.
+
 ## What's proved
 
 These hold for every parcel and every rate card that can be entered. They're about the figures that are handed to the page, and stop short of drawing them. The files are in site/src.
