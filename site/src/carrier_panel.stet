@@ -84,11 +84,11 @@ view Standing(offered: Usd?, is_cheapest: Bool) {
 // The smallest trim for a seller who has to use this carrier, whether or not it's the cheapest.
 view OwnTrim(card: RateCard) {
   <p class="own-trim">
-    if smallest_trim([card], desk.parcel, price(card, desk.parcel)) is some(trim) {
+    if smallest_trim([card], desk.parcel, :hundredth, price(card, desk.parcel)) is some(trim) {
       side = desk.parcel.box.side(trim.edge)
       <b>{dollars(trim.price)}</b>
       " with {inches(trim.cut)} off the {inches(side)} side"
-    } else if goods_rule_out_trims([card], desk.parcel) {
+    } else if goods_rule_out_trims([card], desk.parcel, :hundredth) {
       "Your goods rule out a trim"
     } else {
       "No trim to one side helps"

@@ -23,7 +23,7 @@ pub live is_complete = @entry.parcel() is not none
 live saved = storage.slot("rates", Rates {})
 pub live rates = @saved.value
 pub live are_rates_unreadable = @saved.is_unreadable
-pub live offers = find_offers(@rates, @parcel)
+pub live offers = find_offers(@rates, @parcel, :hundredth)
 
 // What was typed before a run of trims and changes of box, to go back to.
 pub var untrimmed: Entry? = none

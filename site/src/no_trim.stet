@@ -74,7 +74,7 @@ pub fn why_none(rates: Rates, parcel: Parcel) -> NoTrim {
   }
 
   claim if result is not :too_heavy(_) | :too_small {
-    (result is :no_room(_)) == goods_rule_out_trims(rates.cards(), parcel)
+    (result is :no_room(_)) == goods_rule_out_trims(rates.cards(), parcel, :hundredth)
   }
 
   // Only a parcel that's refused is spoken of as one. The two reasons about room suit either kind.
@@ -96,7 +96,7 @@ pub fn why_none(rates: Rates, parcel: Parcel) -> NoTrim {
 
   bill = rates.bill(parcel)
   can_shrink = is_lower(rates.bill(least), bill)
-  if goods_rule_out_trims(rates.cards(), parcel) { return :no_room(can_shrink) }
+  if goods_rule_out_trims(rates.cards(), parcel, :hundredth) { return :no_room(can_shrink) }
   if can_shrink {
     return if bill is none { :fits_if_smaller } else { :cheaper_if_smaller }
   }

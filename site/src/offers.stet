@@ -1,6 +1,7 @@
 // Turns the trims that lower the bill into advice: what each saves, with whom, and why.
 import fields
 import ./carriers { Carrier }
+import ./cut_step { CutStep }
 import ./entry { Entry }
 import ./goods { has_room }
 import ./measuring { measure, really_fits }
@@ -28,12 +29,13 @@ pub Offer is fields.Fields
 
 pub fn Offer.instruction(self) -> Text { "{inches(@trim.cut)} off the {inches(@side)} side" }
 
-pub fn find_offers(rates: Rates, parcel: Parcel) -> List<Offer> {
+pub fn find_offers(rates: Rates, parcel: Parcel, step: CutStep) -> List<Offer> {
   claim never panics
-  claim result.map(offer => offer.trim) == price_drops(rates.cards(), parcel)
+  claim result.map(offer => offer.trim) == price_drops(rates.cards(), parcel, step)
   claim every offer in result { is_true(offer, rates, parcel) }
+  claim every offer in result { step.allows(offer.trim.cut) }
 
-  price_drops(rates.cards(), parcel).map(trim => offer_for(trim, rates, parcel))
+  price_drops(rates.cards(), parcel, step).map(trim => offer_for(trim, rates, parcel))
 }
 
 // A seller who follows the offer's instruction gets all that it says.
@@ -56,28 +58,36 @@ spec fn is_true(offer: Offer, rates: Rates, parcel: Parcel) -> Bool {
 
 // Neither an offer nor a carrier's own trim leaves a box that's too small for the padded goods, and
 // a box that's too small already gets neither.
-pub proof fn no_trim_crushes_the_goods(rates: Rates, card: RateCard, parcel: Parcel, trim: Trim) {
-  require find_offers(rates, parcel).any(offer => offer.trim == trim)
-    or smallest_trim([card], parcel, price(card, parcel)) == trim
+pub proof fn no_trim_crushes_the_goods(
+  rates: Rates,
+  card: RateCard,
+  parcel: Parcel,
+  step: CutStep,
+  trim: Trim,
+) {
+  require find_offers(rates, parcel, step).any(offer => offer.trim == trim)
+    or smallest_trim([card], parcel, step, price(card, parcel)) == trim
   claim 0 < trim.cut < parcel.box.side(trim.edge)
     and has_room(parcel.box.trimmed(trim.edge, trim.cut), parcel)
   claim has_room(parcel.box, parcel)
 }
 
-// If any carrier would beat the bill for a box with one side cut down, which still holds the goods,
-// the first offer cuts no more than that. This is said without the code that makes a trim, fits the
-// goods or searches.
+// If any carrier would beat the bill for a box with one side cut down by whole steps, which still
+// holds the goods, the first offer cuts no more than that. This is said without the code that makes
+// a trim, rounds it, fits the goods or searches.
 pub proof fn no_smaller_cut_helps(
   rates: Rates,
   parcel: Parcel,
+  step: CutStep,
   carrier: Carrier,
   box: Carton,
   side: Inches,
   cut: Inches,
 ) {
-  require cut > 0 and box.is_cut_from(parcel.box, side, cut) and has_room(box, parcel)
+  require cut > 0 and step.allows(cut)
+  require box.is_cut_from(parcel.box, side, cut) and has_room(box, parcel)
   require is_lower(price(rates.card(carrier), Parcel { ..parcel, box }), rates.bill(parcel))
-  claim find_offers(rates, parcel).first() is some(offer) and offer.trim.cut <= cut
+  claim find_offers(rates, parcel, step).first() is some(offer) and offer.trim.cut <= cut
 
   spec edge = if side == parcel.box.length {
     Edge.length
@@ -93,12 +103,17 @@ pub proof fn no_smaller_cut_helps(
   prove after == Parcel { ..parcel, box }
   prove is_lower(rates.bill(after), rates.bill(parcel))
   prove is_lower(lowest_price(cards, after), lowest_price(cards, parcel))
-  prove price_drops(cards, parcel).first() is some(trim) and trim.cut <= cut
+  prove price_drops(cards, parcel, step).first() is some(trim) and trim.cut <= cut
 }
 
 // From what's typed, through an offer's button, to the bill for what's then in the form.
-pub proof fn trying_an_offer_gets_its_price(rates: Rates, entry: Entry, offer: Offer) {
-  require entry.parcel() is some(parcel) and find_offers(rates, parcel).has(offer)
+pub proof fn trying_an_offer_gets_its_price(
+  rates: Rates,
+  entry: Entry,
+  step: CutStep,
+  offer: Offer,
+) {
+  require entry.parcel() is some(parcel) and find_offers(rates, parcel, step).has(offer)
   claim entry.trimmed(offer.trim.edge, offer.trim.cut) is some(tried)
     and tried.parcel() is some(after)
     and rates.bill(after) == offer.trim.price
@@ -106,7 +121,9 @@ pub proof fn trying_an_offer_gets_its_price(rates: Rates, entry: Entry, offer: O
 
 fn offer_for(trim: Trim, rates: Rates, parcel: Parcel) -> Offer {
   claim result.trim == trim
-  claim if keeps_its_promise(trim, rates.cards(), parcel, rates.bill(parcel)) {
+
+  // A trim at any step is also one in hundredths.
+  claim if keeps_its_promise(trim, rates.cards(), parcel, :hundredth, rates.bill(parcel)) {
     is_true(result, rates, parcel)
   }
 

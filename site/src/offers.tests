@@ -5,17 +5,17 @@ import ./rate_card { ZoneRate, Divisor, SizeRule }
 fn summary(offer: Offer) -> Text { "{offer.instruction()}: {offer.carrier.name} {offer.reason}" }
 
 test "an offer names the carrier that's cheapest afterward, and saves against today's bill" {
-  offer = find_offers(Rates {}, lamp)[0]
+  offer = find_offers(Rates {}, lamp, :hundredth)[0]
   expect summary(offer)
     == "0.2 in off the 22.2 in side: magpie drops its length fee and bills 0.25 lb less"
   expect offer.saving == 3.73
 }
 
 test "a deeper cut is pointed out only when the price falls further there" {
-  bicycle = find_offers(Rates {}, sized(54, 9, 30, weight: 34))
+  bicycle = find_offers(Rates {}, sized(54, 9, 30, weight: 34), :hundredth)
   expect steepest_later(bicycle).map(offer => summary(offer))
     == "1 in off the 9 in side: tortoise drops its girth fee and bills 7 lb less"
-  expect steepest_later(find_offers(Rates {}, lamp)) is none
+  expect steepest_later(find_offers(Rates {}, lamp, :hundredth)) is none
   expect steepest_later([]) is none
 }
 
@@ -38,7 +38,7 @@ test "a reason names just what changes on the carrier's quote" {
 
 // Which of these prices is pointed out, when they're offered in place of a $20 bill.
 fn pointed_out(prices: [Usd]) -> Usd? {
-  example = find_offers(Rates {}, lamp)[0]
+  example = find_offers(Rates {}, lamp, :hundredth)[0]
   offers = prices.map(lower => Offer {
     ..example,
     trim: Trim { ..example.trim, price: lower },
@@ -62,21 +62,25 @@ test "every offer saves something and has a reason, however a card is edited" (
   length: SizeRule,
   girth: SizeRule,
   parcel: Parcel,
+  step: CutStep,
 ) {
   var rates = Rates {}
   zones = List.filled(5, rate)
   rates.set_card(carrier, RateCard { ..carrier.standard_card(), zones, divisor, length, girth })
-  for offer in find_offers(rates, parcel) {
+  for offer in find_offers(rates, parcel, step) {
     expect not offer.reason.is_empty()
     if offer.saving is some(saving) { expect saving > 0 }
   }
 }
 
-test "a reason is true of the carrier that's named, for an ordinary box at any rates" (seed: Int) {
+test "a reason is true of the carrier that's named, for an ordinary box at any rates" (
+  seed: Int,
+  step: CutStep,
+) {
   var rng = random.new(seed), rates = Rates {}
   for carrier in Carrier.all { rates.set_card(carrier, edited_card(edit rng)) }
   parcel = ordinary_parcel(edit rng)
-  for offer in find_offers(rates, parcel) {
+  for offer in find_offers(rates, parcel, step) {
     card = rates.card(offer.carrier)
     if price(card, parcel) is none {
       expect offer.reason == "now takes it"

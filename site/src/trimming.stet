@@ -1,5 +1,6 @@
 // Finds how little can be cut from one side of a box to make it cheaper, while it still holds
-// the goods.
+// the goods. Only cuts that are a whole number of the seller's steps count.
+import ./cut_step { CutStep }
 import ./parcel { Edge, Parcel }
 import ./rate_card { RateCard }
 import ./rates { is_lower, lowest_price }
@@ -13,33 +14,34 @@ pub const look_ahead: Inches = 3
 pub data Trim { edge: Edge, cut: Inches, price: Usd }
 
 // The smallest trim, and then each deeper one nearby that beats all of those before it.
-pub fn price_drops(cards: [RateCard], parcel: Parcel) -> List<Trim> {
+pub fn price_drops(cards: [RateCard], parcel: Parcel, step: CutStep) -> List<Trim> {
   spec bill = lowest_price(cards, parcel)
   claim terminates
-  claim result.first() == smallest_trim(cards, parcel, bill)
-  claim every trim in result { keeps_its_promise(trim, cards, parcel, bill) }
+  claim result.first() == smallest_trim(cards, parcel, step, bill)
+  claim every trim in result { keeps_its_promise(trim, cards, parcel, step, bill) }
   claim every trim in result { trim.cut <= result[0].cut + look_ahead }
   claim each_is_deeper_and_cheaper(result)
-  claim every edge: Edge { none_is_left_out(result, cards, parcel, edge) }
+  claim every edge: Edge { none_is_left_out(result, cards, parcel, step, edge) }
 
-  first = smallest_trim(cards, parcel, lowest_price(cards, parcel)) else return []
+  first = smallest_trim(cards, parcel, step, lowest_price(cards, parcel)) else return []
   var drops: List<Trim> = [first], to_beat = first.price
-  while smallest_trim(cards, parcel, to_beat) is some(next) and next.cut <= first.cut + look_ahead {
+  while smallest_trim(cards, parcel, step, to_beat) is some(next)
+      and next.cut <= first.cut + look_ahead {
     spec last = drops[drops.size - 1]
 
     invariant drops.first() == first
     invariant last.price == to_beat
-    invariant every trim in drops { keeps_its_promise(trim, cards, parcel, bill) }
+    invariant every trim in drops { keeps_its_promise(trim, cards, parcel, step, bill) }
     invariant every trim in drops { trim.cut <= first.cut + look_ahead }
     invariant each_is_deeper_and_cheaper(drops)
 
     // A cut that beats the last drop is deeper, and any other that helps has been matched.
     invariant every edge: Edge {
       every cut: Inches {
-        if gets_below(to_beat, cards, parcel, edge, cut) {
+        if gets_below(to_beat, cards, parcel, step, edge, cut) {
           cut > last.cut
-        } else if gets_below(bill, cards, parcel, edge, cut) {
-          is_matched(drops, cards, parcel, edge, cut)
+        } else if gets_below(bill, cards, parcel, step, edge, cut) {
+          is_matched(drops, cards, parcel, step, edge, cut)
         }
       }
     }
@@ -60,11 +62,17 @@ spec fn each_is_deeper_and_cheaper(drops: [Trim]) -> Bool {
 }
 
 // Any cut within reach that lowers the bill is listed, or does no better than one that is.
-spec fn none_is_left_out(drops: [Trim], cards: [RateCard], parcel: Parcel, edge: Edge) -> Bool {
+spec fn none_is_left_out(
+  drops: [Trim],
+  cards: [RateCard],
+  parcel: Parcel,
+  step: CutStep,
+  edge: Edge,
+) -> Bool {
   every cut: Inches {
-    if gets_below(lowest_price(cards, parcel), cards, parcel, edge, cut) {
+    if gets_below(lowest_price(cards, parcel), cards, parcel, step, edge, cut) {
       drops.first() is some(first)
-        and (cut > first.cut + look_ahead or is_matched(drops, cards, parcel, edge, cut))
+        and (cut > first.cut + look_ahead or is_matched(drops, cards, parcel, step, edge, cut))
     }
   }
 }
@@ -74,56 +82,62 @@ spec fn is_matched(
   drops: [Trim],
   cards: [RateCard],
   parcel: Parcel,
+  step: CutStep,
   edge: Edge,
   cut: Inches,
 ) -> Bool {
   any trim in drops {
-    trim.cut <= cut and not gets_below(trim.price, cards, parcel, edge, cut)
+    trim.cut <= cut and not gets_below(trim.price, cards, parcel, step, edge, cut)
   }
 }
 
-// The cut leaves a box that holds the goods, and whose lowest price is below `to_beat`.
+// The cut is a whole number of steps. It leaves a box that holds the goods, and whose lowest price
+// is below `to_beat`.
 spec fn gets_below(
   to_beat: Usd?,
   cards: [RateCard],
   parcel: Parcel,
+  step: CutStep,
   edge: Edge,
   cut: Inches,
 ) -> Bool {
   0 < cut < parcel.box.side(edge)
+    and step.allows(cut)
     and parcel.trimmed(edge, cut).holds_goods()
     and is_lower(lowest_price(cards, parcel.trimmed(edge, cut)), to_beat)
 }
 
 // The smallest cut to any one side that gets a price below `to_beat`. If that's none, any price
 // will do. Of two equal cuts, it takes the one that saves more.
-pub fn smallest_trim(cards: [RateCard], parcel: Parcel, to_beat: Usd?) -> Trim? {
-  claim if result is some(trim) { keeps_its_promise(trim, cards, parcel, to_beat) }
-  claim every edge: Edge { none_is_better(result, cards, parcel, edge, to_beat) }
+pub fn smallest_trim(cards: [RateCard], parcel: Parcel, step: CutStep, to_beat: Usd?) -> Trim? {
+  claim if result is some(trim) { keeps_its_promise(trim, cards, parcel, step, to_beat) }
+  claim every edge: Edge { none_is_better(result, cards, parcel, step, edge, to_beat) }
 
-  by_length = trim_edge(cards, parcel, :length, to_beat)
-  by_width = trim_edge(cards, parcel, :width, to_beat)
-  by_height = trim_edge(cards, parcel, :height, to_beat)
+  by_length = trim_edge(cards, parcel, step, :length, to_beat)
+  by_width = trim_edge(cards, parcel, step, :width, to_beat)
+  by_height = trim_edge(cards, parcel, step, :height, to_beat)
   better(better(by_length, by_width), by_height)
 }
 
 // Some trim would help if the box were empty, and none does with the goods in it.
-pub fn goods_rule_out_trims(cards: [RateCard], parcel: Parcel) -> Bool {
+pub fn goods_rule_out_trims(cards: [RateCard], parcel: Parcel, step: CutStep) -> Bool {
   bill = lowest_price(cards, parcel)
   parcel.goods is not none
-    and smallest_trim(cards, parcel, bill) is none
-    and smallest_trim(cards, Parcel { ..parcel, goods: none }, bill) is not none
+    and smallest_trim(cards, parcel, step, bill) is none
+    and smallest_trim(cards, Parcel { ..parcel, goods: none }, step, bill) is not none
 }
 
-// The trim leaves a box that holds the goods, and whose price really is the lower one that it
-// gives.
+// The trim is a whole number of steps. It leaves a box that holds the goods, and whose price really
+// is the lower one that it gives.
 pub spec fn keeps_its_promise(
   trim: Trim,
   cards: [RateCard],
   parcel: Parcel,
+  step: CutStep,
   to_beat: Usd?,
 ) -> Bool {
   0 < trim.cut < parcel.box.side(trim.edge)
+    and step.allows(trim.cut)
     and parcel.trimmed(trim.edge, trim.cut).holds_goods()
     and lowest_price(cards, parcel.trimmed(trim.edge, trim.cut)) == trim.price
     and is_lower(trim.price, to_beat)
@@ -135,14 +149,15 @@ spec fn none_is_better(
   found: Trim?,
   cards: [RateCard],
   parcel: Parcel,
+  step: CutStep,
   edge: Edge,
   to_beat: Usd?,
 ) -> Bool {
   every cut: Inches {
-    if gets_below(to_beat, cards, parcel, edge, cut) {
+    if gets_below(to_beat, cards, parcel, step, edge, cut) {
       found is some(trim)
         and trim.cut <= cut
-        and (trim.cut < cut or not gets_below(trim.price, cards, parcel, edge, cut))
+        and (trim.cut < cut or not gets_below(trim.price, cards, parcel, step, edge, cut))
     }
   }
 }
@@ -153,31 +168,24 @@ fn better(first: Trim?, second: Trim?) -> Trim? {
   if b.cut < a.cut or (b.cut == a.cut and b.price < a.price) { b } else { a }
 }
 
-// Halves the gap between a cut that's too small and one that's enough. If the least that's enough
-// leaves no room for the goods, no deeper cut would either.
-fn trim_edge(cards: [RateCard], parcel: Parcel, edge: Edge, to_beat: Usd?) -> Trim? {
-  claim if result is some(trim) { keeps_its_promise(trim, cards, parcel, to_beat) }
-  claim none_is_better(result, cards, parcel, edge, to_beat)
+// The least cut that's enough is rounded up to the step. If that takes the whole side, or leaves no
+// room for the goods, so would any deeper cut.
+fn trim_edge(cards: [RateCard], parcel: Parcel, step: CutStep, edge: Edge, to_beat: Usd?) -> Trim? {
+  claim if result is some(trim) { keeps_its_promise(trim, cards, parcel, step, to_beat) }
+  claim none_is_better(result, cards, parcel, step, edge, to_beat)
 
+  // This halves the gap between a cut that's too small and one that's enough.
   side = parcel.box.side(edge)
-  var too_small: Inches = 0, enough: Inches = side, found: Trim? = none
+  var too_small: Inches = 0, enough: Inches = side
   while enough - too_small > 0.01 {
+    invariant 0 <= too_small < enough <= side
     invariant too_small == 0
       or not is_lower(lowest_price(cards, parcel.trimmed(edge, too_small)), to_beat)
-    invariant enough == (found?.cut else side)
-
-    // Whatever has been found so far is a cut to this edge, which really gets its price.
-    invariant if found is some(trim) {
-      trim.edge == edge
-        and 0 < trim.cut < side
-        and lowest_price(cards, parcel.trimmed(edge, trim.cut)) == trim.price
-        and is_lower(trim.price, to_beat)
-    }
+    invariant enough == side or is_lower(lowest_price(cards, parcel.trimmed(edge, enough)), to_beat)
 
     cut = Inches.units((too_small + enough).units / 2)
-    if lowest_price(cards, parcel.trimmed(edge, cut)) is some(price) and is_lower(price, to_beat) {
+    if is_lower(lowest_price(cards, parcel.trimmed(edge, cut)), to_beat) {
       enough = cut
-      found = Trim { edge, cut, price }
     } else {
       too_small = cut
     }
@@ -192,6 +200,13 @@ fn trim_edge(cards: [RateCard], parcel: Parcel, edge: Edge, to_beat: Usd?) -> Tr
     deeper_cut_never_costs_more(cards, parcel, edge, cut, too_small)
   }
 
-  least = try found
-  if parcel.trimmed(edge, least.cut).holds_goods() { least } else { none }
+  rounded = step.round_up(enough)
+  if rounded >= side { return none }
+  trimmed = parcel.trimmed(edge, rounded)
+  if not trimmed.holds_goods() { return none }
+
+  // Since `enough` helps, so does the rounded cut.
+  proof deeper_cut_never_costs_more(cards, parcel, edge, enough, rounded)
+  price = lowest_price(cards, trimmed) else panic("a deeper cut is never refused")
+  Trim { edge, cut: rounded, price }
 }

@@ -9,7 +9,9 @@ import ./units { Pounds }
 
 const all_cards = [magpie, jackrabbit, tortoise]
 
-fn first_drop(cards: [RateCard], parcel: Parcel) -> Trim? { price_drops(cards, parcel).first() }
+fn first_drop(cards: [RateCard], parcel: Parcel, step: CutStep = :hundredth) -> Trim? {
+  price_drops(cards, parcel, step).first()
+}
 
 test "a fifth of an inch takes the lamp out of Magpie's length fee" {
   // 22 × 14 × 8 is billed as 15 pounds, so it's 5.10 + 12.45, and 0.79 for fuel.
@@ -31,19 +33,48 @@ test "a parcel that's refused gets the smallest trim that makes it fit" {
 }
 
 test "no trim helps a parcel that's billed or refused by its actual weight" {
-  expect price_drops(all_cards, sized(10, 8, 8, weight: 35)).is_empty()
-  expect price_drops(all_cards, sized(10, 8, 8, weight: 151)).is_empty()
-  expect price_drops(all_cards, sized(0.01, 0.01, 0.01)).is_empty()
+  expect price_drops(all_cards, sized(10, 8, 8, weight: 35), :hundredth).is_empty()
+  expect price_drops(all_cards, sized(10, 8, 8, weight: 151), :hundredth).is_empty()
+  expect price_drops(all_cards, sized(0.01, 0.01, 0.01), :hundredth).is_empty()
 }
 
 test "a box that's too small for its goods gets no trims" {
-  expect price_drops(all_cards, holding(lamp, 1, 1, 22.21)).is_empty()
+  expect price_drops(all_cards, holding(lamp, 1, 1, 22.21), :hundredth).is_empty()
 }
 
-// Tries every cut in turn, with none of the code that searches or trims.
-fn drops_by_trying_all(cards: [RateCard], parcel: Parcel) -> List<Trim> {
+test "it's the cut that's rounded up, and not the side that's left" {
+  expect first_drop(all_cards, lamp, step: :quarter_inch)
+    == Trim { edge: :length, cut: 0.25, price: 18.34 }
+}
+
+test "a rounded cut goes where it saves most, or on the longer of two sides that save the same" {
+  parcel = sized(12.1, 10.4, 8, weight: 2)
+  expect first_drop(all_cards, parcel) == Trim { edge: :length, cut: 0.1, price: 10.75 }
+  expect first_drop(all_cards, parcel, step: :half_inch)
+    == Trim { edge: :height, cut: 0.5, price: 10.53 }
+  expect first_drop(all_cards, parcel, step: :inch) == Trim { edge: :width, cut: 1, price: 10.31 }
+  expect lowest_price(all_cards, parcel.trimmed(:height, 1)) == 10.31
+}
+
+test "a cut that would crush the goods once it's rounded gives way to a deeper one elsewhere" {
+  parcel = holding(lamp, 22, 12, 8)
+  expect price_drops(all_cards, parcel, :hundredth)
+    == [Trim { edge: :length, cut: 0.2, price: 18.34 }]
+  expect price_drops(all_cards, parcel, :quarter_inch)
+    == [Trim { edge: :width, cut: 1, price: 21.41 }, Trim { edge: :width, cut: 2, price: 20.09 }]
+}
+
+test "a cut is never rounded up to a whole side" {
+  flat = sized(20, 20, each(0.9, 1), weight: 2.25)
+  expect first_drop([magpie], flat, step: :half_inch) is some(Trim { edge: :height, cut: 0.5, .. })
+  expect first_drop([magpie], flat, step: :inch) is some(Trim { edge: :length, cut: 2, .. })
+}
+
+// Tries each whole number of steps in turn, with none of the code that searches, rounds or trims.
+fn drops_by_trying_all(cards: [RateCard], parcel: Parcel, step: CutStep) -> List<Trim> {
   var drops = List<Trim>(), best = cards.filter_map(card => price(card, parcel)).min()
   for hundredths in 1..parcel.box.length.units {
+    if hundredths % step.size.units != 0 { continue }
     cut = Inches.units(hundredths)
     if drops.first() is some(smallest) and cut > smallest.cut + 3 { break }
     lowest = ways_to_cut(cards, parcel, cut).min_by(trim => trim.price) else continue
@@ -94,7 +125,9 @@ test "the search finds what trying every cut does" (
   zone: Zone,
 ) {
   parcel = sized(a, b, c, weight: weight, zone: zone)
-  expect price_drops(all_cards, parcel) == drops_by_trying_all(all_cards, parcel)
+  for step in CutStep.all {
+    expect price_drops(all_cards, parcel, step) == drops_by_trying_all(all_cards, parcel, step)
+  }
 }
 
 fn ordinary_case(seed: Int, is_edited: Bool) -> (List<RateCard>, Parcel) {
@@ -108,7 +141,9 @@ test "the two searches agree on ordinary boxes, at standard and edited rates" (
   is_edited: Bool,
 ) {
   (cards, parcel) = ordinary_case(seed, is_edited)
-  expect price_drops(cards, parcel) == drops_by_trying_all(cards, parcel)
+  for step in CutStep.all {
+    expect price_drops(cards, parcel, step) == drops_by_trying_all(cards, parcel, step)
+  }
 }
 
 test "those cases mostly have rival carriers and several drops, and cut every side" {
@@ -116,7 +151,7 @@ test "those cases mostly have rival carriers and several drops, and cut every si
   var contested = List<List<Trim>>()
   for seed in 0..200 {
     (cards, parcel) = ordinary_case(seed, is_edited)
-    drops = price_drops(cards, parcel)
+    drops = price_drops(cards, parcel, :hundredth)
     takers = cards.count(card => price(card, parcel) is not none)
     if takers > 1 and drops.size > 1 { contested.push(drops) }
   }
@@ -138,17 +173,20 @@ test "the two searches agree when there are goods, for the bill and for each car
   is_edited: Bool,
 ) {
   (cards, parcel) = case_with_goods(seed, is_edited)
-  expect price_drops(cards, parcel) == drops_by_trying_all(cards, parcel)
-  for card in cards {
-    expect smallest_trim([card], parcel, price(card, parcel))
-      == drops_by_trying_all([card], parcel).first()
+  for step in CutStep.all {
+    expect price_drops(cards, parcel, step) == drops_by_trying_all(cards, parcel, step)
+    for card in cards {
+      expect smallest_trim([card], parcel, step, price(card, parcel))
+        == drops_by_trying_all([card], parcel, step).first()
+    }
   }
 }
 
 test "those goods often rule out some trims and leave others" {
   narrowed = List.filled_by(200, seed => case_with_goods(seed, false)).count(((cards, parcel)) => {
-    drops = price_drops(cards, parcel)
-    not drops.is_empty() and drops != price_drops(cards, Parcel { ..parcel, goods: none })
+    drops = price_drops(cards, parcel, :hundredth)
+    not drops.is_empty()
+      and drops != price_drops(cards, Parcel { ..parcel, goods: none }, :hundredth)
   })
 
   expect narrowed >= 80
