@@ -1,16 +1,18 @@
 // Says why no trim to one side lowers the bill, and what would.
 import ./carriers { Carrier }
+import ./cut_step { CutStep }
 import ./goods { has_room }
 import ./measuring { measure }
 import ./parcel { Carton, Parcel }
 import ./rates { Rates, is_lower }
 import ./rounding { steps_up }
 import ./shrinking { smaller_never_raises_the_bill }
-import ./trimming { goods_rule_out_trims }
+import ./trimming { goods_rule_out_trims, step_rules_out_trims }
 
 pub type NoTrim =
   | too_heavy(parts: Int)
   | too_small
+  | needs_finer_step(for_goods: Bool)
   | no_room(can_shrink: Bool)
   | fits_if_smaller
   | goods_never_fit
@@ -27,6 +29,8 @@ pub fn NoTrim.text(self) -> Text {
     :too_heavy(2) => "It's too heavy for every carrier. Try splitting it in two."
     :too_heavy(parts) => "It's too heavy for every carrier. Try splitting it into {parts} parcels."
     :too_small => "The box is already too small, so there's nothing to trim."
+    :needs_finer_step(false) => "No cut in these steps helps, but a finer one would."
+    :needs_finer_step(true) => "{no_room_text} A finer step would allow one."
     :no_room(false) => no_room_text
     :no_room(true) => "{no_room_text} It has to shrink on more than one side."
     :fits_if_smaller => "It has to shrink on more than one side to fit."
@@ -44,8 +48,9 @@ const smallest_box = Carton { length: 0.01, width: 0.01, height: 0.01 }
 // The smallest box that holds the goods, if there is one.
 fn least_box(parcel: Parcel) -> Carton? { (parcel.goods else return smallest_box).snug_box() }
 
-// This is for a parcel that has no offers, so any shrinking has to be on more than one side.
-pub fn why_none(rates: Rates, parcel: Parcel) -> NoTrim {
+// This is for a parcel that has no offers at this step. Unless it would have at a finer one, any
+// shrinking has to be on more than one side.
+pub fn why_none(rates: Rates, parcel: Parcel, step: CutStep) -> NoTrim {
   // The parts are light enough for some carrier, and fewer wouldn't be.
   claim if result is :too_heavy(parts) {
     parts > 1
@@ -55,7 +60,10 @@ pub fn why_none(rates: Rates, parcel: Parcel) -> NoTrim {
 
   // A seller is told to shrink the box only if that can work, and otherwise no box that holds the
   // goods would do better.
-  claim if result is :fits_if_smaller | :cheaper_if_smaller | :no_room(true) {
+  claim if result is :fits_if_smaller
+      | :cheaper_if_smaller
+      | :no_room(true)
+      | :needs_finer_step(_) {
     least_box(parcel) is some(box) and has_room(box, parcel) and does_better(box, rates, parcel)
   } else if result is not :too_small {
     every box: Carton {
@@ -74,11 +82,16 @@ pub fn why_none(rates: Rates, parcel: Parcel) -> NoTrim {
   }
 
   claim if result is not :too_heavy(_) | :too_small {
-    (result is :no_room(_)) == goods_rule_out_trims(rates.cards(), parcel, :hundredth)
+    (result is :no_room(_) | :needs_finer_step(true))
+      == goods_rule_out_trims(rates.cards(), parcel, step)
   }
 
-  // Only a parcel that's refused is spoken of as one. The two reasons about room suit either kind.
-  claim if result is not :too_small | :no_room(_) {
+  // So is the step, and nobody is told to shrink several sides when a finer cut to one would do.
+  claim (result is :needs_finer_step(_)) == step_rules_out_trims(rates.cards(), parcel, step)
+
+  // Only a parcel that's refused is spoken of as one. The reasons about room and the step suit
+  // either kind.
+  claim if result is not :too_small | :no_room(_) | :needs_finer_step(_) {
     (result is :too_heavy(_) | :fits_if_smaller | :goods_never_fit | :never_fits)
       == (rates.bill(parcel) is none)
   }
@@ -96,7 +109,9 @@ pub fn why_none(rates: Rates, parcel: Parcel) -> NoTrim {
 
   bill = rates.bill(parcel)
   can_shrink = is_lower(rates.bill(least), bill)
-  if goods_rule_out_trims(rates.cards(), parcel, :hundredth) { return :no_room(can_shrink) }
+  lacks_room = goods_rule_out_trims(rates.cards(), parcel, step)
+  if step_rules_out_trims(rates.cards(), parcel, step) { return :needs_finer_step(lacks_room) }
+  if lacks_room { return :no_room(can_shrink) }
   if can_shrink {
     return if bill is none { :fits_if_smaller } else { :cheaper_if_smaller }
   }

@@ -1,14 +1,16 @@
-import ./helpers { holding, sized }
+import ./helpers { holding, lamp, magpie, sized }
 
 test "there's a reason when no trim helps" {
-  expect why_none(Rates {}, sized(9, 9, 9, weight: 151)).text().contains("too heavy")
-  expect why_none(Rates {}, sized(200, 200, 9, weight: 150)).text().contains("more than one side")
-  expect why_none(Rates {}, sized(9, 9, 9, weight: 30)).text().contains("actual weight")
-  expect why_none(Rates {}, sized(3, 3, 3, weight: 0.1)).text().contains("No cut")
+  expect why_none(Rates {}, sized(9, 9, 9, weight: 151), :hundredth).text().contains("too heavy")
+  expect why_none(Rates {}, sized(200, 200, 9, weight: 150), :hundredth)
+    .text()
+    .contains("more than one side")
+  expect why_none(Rates {}, sized(9, 9, 9, weight: 30), :hundredth).text().contains("actual weight")
+  expect why_none(Rates {}, sized(3, 3, 3, weight: 0.1), :hundredth).text().contains("No cut")
 }
 
-expect why_none(Rates {}, sized(9, 9, 9, weight: 300)) == :too_heavy(2)
-expect why_none(Rates {}, sized(9, 9, 9, weight: 300.01)) == :too_heavy(3)
+expect why_none(Rates {}, sized(9, 9, 9, weight: 300), :hundredth) == :too_heavy(2)
+expect why_none(Rates {}, sized(9, 9, 9, weight: 300.01), :hundredth) == :too_heavy(3)
 
 test "the goods are given as the reason only where they are one" {
   cases: List<(Parcel, NoTrim)> = [
@@ -21,5 +23,20 @@ test "the goods are given as the reason only where they are one" {
     (holding(sized(999, 999, 999), 999, 999, 999, padding: 12), :too_small),
   ]
 
-  for (parcel, reason) in cases { expect why_none(Rates {}, parcel) == reason }
+  step = each(CutStep.hundredth, :inch)
+  for (parcel, reason) in cases { expect why_none(Rates {}, parcel, step) == reason }
+}
+
+test "the step and the goods are both named when the goods can spare only a finer cut" {
+  expect why_none(Rates {}, holding(lamp, 22, 14, 8), :quarter_inch) == :needs_finer_step(true)
+  expect why_none(Rates {}, holding(lamp, 22.01, 14, 8), :quarter_inch) == :no_room(false)
+}
+
+test "the step alone is named when it would take a whole side" {
+  var rates = Rates {}, card = magpie
+  card.length.fee_over = 0.5
+  rates.set_card(:magpie, card)
+  tiny = sized(1, 0.5, 0.5)
+  parcel = each(tiny, holding(tiny, 0.1, 0.1, 0.1))
+  expect why_none(rates, parcel, :inch) == :needs_finer_step(false)
 }

@@ -127,6 +127,22 @@ pub fn goods_rule_out_trims(cards: [RateCard], parcel: Parcel, step: CutStep) ->
     and smallest_trim(cards, Parcel { ..parcel, goods: none }, step, bill) is not none
 }
 
+// No whole number of steps helps, though some other cut would.
+pub fn step_rules_out_trims(cards: [RateCard], parcel: Parcel, step: CutStep) -> Bool {
+  claim result == (some_cut_helps(cards, parcel, :hundredth) and not some_cut_helps(cards, parcel, step))
+
+  bill = lowest_price(cards, parcel)
+  step is not :hundredth
+    and smallest_trim(cards, parcel, step, bill) is none
+    and smallest_trim(cards, parcel, :hundredth, bill) is not none
+}
+
+spec fn some_cut_helps(cards: [RateCard], parcel: Parcel, step: CutStep) -> Bool {
+  any edge: Edge {
+    any cut: Inches { gets_below(lowest_price(cards, parcel), cards, parcel, step, edge, cut) }
+  }
+}
+
 // The trim is a whole number of steps. It leaves a box that holds the goods, and whose price really
 // is the lower one that it gives.
 pub spec fn keeps_its_promise(

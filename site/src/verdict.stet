@@ -20,7 +20,7 @@ pub view Verdict() {
       } else {
         <div class="tip no-trim">
           <h2 class="eyebrow">"No trim helps"</h2>
-          <p>{why_none(desk.rates, desk.parcel).text()}</p>
+          <p>{why_none(desk.rates, desk.parcel, :hundredth).text()}</p>
         </div>
       }
       if desk.parcel.goods is some(goods) { <SnugPanel goods={goods}/> }
