@@ -39,7 +39,9 @@ view Page() {
         <Verdict/>
         <MyBoxes/>
         <CarrierPanels/>
-        if not desk.offers.is_empty() { <DeeperCuts key={desk.parcel.box.text()}/> }
+        if not desk.offers.is_empty() {
+          <DeeperCuts key="{desk.parcel.box.text()} by {desk.step.name}"/>
+        }
       </div>
       <Glossary/>
     </div>

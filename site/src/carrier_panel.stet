@@ -6,7 +6,7 @@ import ./pricing { price }
 import ./rate_card { RateCard }
 import ./rate_editor { RateEditor }
 import ./rulers { Rulers }
-import ./trimming { goods_rule_out_trims, smallest_trim }
+import ./trimming { goods_rule_out_trims, smallest_trim, step_rules_out_trims }
 import ./units { Usd, dollars, inches }
 import ./working { Working }
 
@@ -84,14 +84,20 @@ view Standing(offered: Usd?, is_cheapest: Bool) {
 // The smallest trim for a seller who has to use this carrier, whether or not it's the cheapest.
 view OwnTrim(card: RateCard) {
   <p class="own-trim">
-    if smallest_trim([card], desk.parcel, :hundredth, price(card, desk.parcel)) is some(trim) {
+    if smallest_trim([card], desk.parcel, desk.step, price(card, desk.parcel)) is some(trim) {
       side = desk.parcel.box.side(trim.edge)
       <b>{dollars(trim.price)}</b>
       " with {inches(trim.cut)} off the {inches(side)} side"
-    } else if goods_rule_out_trims([card], desk.parcel, :hundredth) {
-      "Your goods rule out a trim"
     } else {
-      "No trim to one side helps"
+      lacks_room = goods_rule_out_trims([card], desk.parcel, desk.step)
+      "{why_no_own_trim(lacks_room, step_rules_out_trims([card], desk.parcel, desk.step))}"
     }
   </p>
+}
+
+table why_no_own_trim(lacks_room: Bool, needs_finer_step: Bool) -> Str {
+  true  | true  => "Your goods allow only a finer cut"
+  true  | false => "Your goods rule out a trim"
+  false | true  => "Only a finer cut helps"
+  false | false => "No trim to one side helps"
 }

@@ -34,6 +34,9 @@ pub view DeeperCuts() {
       <p class="muted">
         which = if desk.parcel.goods is none { "each one" } else { "each that your goods allow" }
         "The bill falls in steps. Here's {which}, up to {inches(look_ahead)} past the smallest trim."
+        if desk.step is not :hundredth {
+          " Cuts are rounded up to a multiple of {desk.step.label}."
+        }
       </p>
     </header>
     <Staircase

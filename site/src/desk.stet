@@ -1,7 +1,8 @@
-// The page's state: what's been typed, and the rate cards that it's priced by.
+// The page's state: what's been typed, the rate cards that it's priced by, and how finely it's cut.
 import router
 import storage
 import ./carriers { Carrier }
+import ./cut_step { CutStep }
 import ./entry { Entry, usual_padding }
 import ./offers { find_offers }
 import ./parcel { Carton, Zone }
@@ -23,7 +24,9 @@ pub live is_complete = @entry.parcel() is not none
 live saved = storage.slot("rates", Rates {})
 pub live rates = @saved.value
 pub live are_rates_unreadable = @saved.is_unreadable
-pub live offers = find_offers(@rates, @parcel, :hundredth)
+
+pub var step = CutStep.hundredth
+pub live offers = find_offers(@rates, @parcel, @step)
 
 // What was typed before a run of trims and changes of box, to go back to.
 pub var untrimmed: Entry? = none
@@ -37,6 +40,8 @@ pub fn enter(typed: Entry) {
 pub fn save_card(carrier: Carrier, card: RateCard) {
   @saved.change(it => it.set_card(carrier, card))
 }
+
+pub fn choose_step(chosen: CutStep) { @step = chosen }
 
 pub fn try_trim(trim: Trim) { try_out(@entry.trimmed(trim.edge, trim.cut) else return) }
 pub fn use_box(box: Carton) { try_out(@entry.with_box(box)) }

@@ -129,7 +129,8 @@ pub fn goods_rule_out_trims(cards: [RateCard], parcel: Parcel, step: CutStep) ->
 
 // No whole number of steps helps, though some other cut would.
 pub fn step_rules_out_trims(cards: [RateCard], parcel: Parcel, step: CutStep) -> Bool {
-  claim result == (some_cut_helps(cards, parcel, :hundredth) and not some_cut_helps(cards, parcel, step))
+  claim result
+    == (some_cut_helps(cards, parcel, :hundredth) and not some_cut_helps(cards, parcel, step))
 
   bill = lowest_price(cards, parcel)
   step is not :hundredth
@@ -139,7 +140,9 @@ pub fn step_rules_out_trims(cards: [RateCard], parcel: Parcel, step: CutStep) ->
 
 spec fn some_cut_helps(cards: [RateCard], parcel: Parcel, step: CutStep) -> Bool {
   any edge: Edge {
-    any cut: Inches { gets_below(lowest_price(cards, parcel), cards, parcel, step, edge, cut) }
+    any cut: Inches {
+      gets_below(lowest_price(cards, parcel), cards, parcel, step, edge, cut)
+    }
   }
 }
 

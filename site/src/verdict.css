@@ -33,6 +33,18 @@ p { margin: 0; }
   background: var(--saving-wash);
 }
 
+.tip header {
+  display: flex;
+  flex-wrap: wrap;
+  gap: 0.35rem 0.75rem;
+  align-items: center;
+  justify-content: space-between;
+  justify-self: stretch;
+}
+
+.cut-step { display: flex; gap: 0.4rem; align-items: center; font-size: 0.85rem; }
+.cut-step select { width: auto; }
+
 .tip:not(.no-trim) .eyebrow { color: var(--saving); }
 .no-trim { background: var(--desk); }
 .headline { font: 700 1.35rem/1.25 var(--font-heading); font-variant-numeric: lining-nums; }

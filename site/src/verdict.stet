@@ -2,6 +2,7 @@
 import icons { Icon }
 import ./box_picture { BoxPicture }
 import ./carriers { titles }
+import ./cut_step { CutStep }
 import ./desk
 import ./no_trim { why_none }
 import ./offers { Offer, steepest_later }
@@ -15,14 +16,7 @@ pub view Verdict() {
     <div class="words">
       <Cheapest/>
       <TrimsSoFar/>
-      if desk.offers.first() is some(offer) {
-        <SmallestTrim offer={offer}/>
-      } else {
-        <div class="tip no-trim">
-          <h2 class="eyebrow">"No trim helps"</h2>
-          <p>{why_none(desk.rates, desk.parcel, :hundredth).text()}</p>
-        </div>
-      }
+      <Tip/>
       if desk.parcel.goods is some(goods) { <SnugPanel goods={goods}/> }
     </div>
     <BoxPicture box={desk.parcel.box} goods={desk.parcel.goods} trim={desk.offers.first()?.trim}/>
@@ -65,24 +59,47 @@ view TrimsSoFar() {
   }
 }
 
-view SmallestTrim(offer: Offer) {
-  <div class="tip">
-    <h2 class="eyebrow">"Smallest trim that helps"</h2>
-    <p class="headline">"Take {offer.instruction()} and {outcome(offer)}."</p>
-    <p class="why">
-      "{offer.carrier.title} {offer.reason}, so you pay {dollars(offer.trim.price)}."
-    </p>
-    <TrimButton trim={offer.trim} class="primary">
-      <Icon name={icons.scissors}/>"Try this trim"
-    </TrimButton>
-    if steepest_later(desk.offers) is some(deeper) {
-      <p class="deeper">
-        <span>"Or take {deeper.instruction()} and " <b>{outcome(deeper)}</b> "."</span>
-        " "
-        <TrimButton trim={deeper.trim} class="link">"Try that"</TrimButton>
-      </p>
+// The choice of step stays drawn, so it keeps the focus when it makes the trim come or go.
+view Tip() {
+  <div class="tip" class.no-trim={desk.offers.is_empty()}>
+    <header>
+      <h2 class="eyebrow">
+        if desk.offers.is_empty() { "No trim helps" } else { "Smallest trim that helps" }
+      </h2>
+      <StepChoice/>
+    </header>
+    if desk.offers.first() is some(offer) {
+      <SmallestTrim offer={offer}/>
+    } else {
+      <p>{why_none(desk.rates, desk.parcel, desk.step).text()}</p>
     }
   </div>
+}
+
+view StepChoice() {
+  <label class="cut-step">
+    "Cut in steps of"
+    <select value={desk.step} on.change={desk.choose_step(value)}>
+      for step in CutStep.all {
+        <option value={step.name}>{step.label}</option>
+      }
+    </select>
+  </label>
+}
+
+view SmallestTrim(offer: Offer) {
+  <p class="headline">"Take {offer.instruction()} and {outcome(offer)}."</p>
+  <p class="why">"{offer.carrier.title} {offer.reason}, so you pay {dollars(offer.trim.price)}."</p>
+  <TrimButton trim={offer.trim} class="primary">
+    <Icon name={icons.scissors}/>"Try this trim"
+  </TrimButton>
+  if steepest_later(desk.offers) is some(deeper) {
+    <p class="deeper">
+      <span>"Or take {deeper.instruction()} and " <b>{outcome(deeper)}</b> "."</span>
+      " "
+      <TrimButton trim={deeper.trim} class="link">"Try that"</TrimButton>
+    </p>
+  }
 }
 
 fn outcome(offer: Offer) -> Text {
