@@ -46,7 +46,7 @@ view Page() {
       <Glossary/>
     </div>
     <footer>
-      "The carriers and their rates are invented. Rates that you edit and boxes that you keep stay in this browser."
+      "The carriers and their rates are invented. Rates that you edit, boxes that you keep and your cutting step stay in this browser."
     </footer>
   </main>
   <dialog.ConfirmDialog/>

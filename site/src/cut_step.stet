@@ -1,4 +1,5 @@
 // How finely a seller can cut a box.
+import json { Json }
 import ./rounding { steps_up }
 import ./units { Inches }
 
@@ -9,6 +10,8 @@ pub table CutStep | size: Inches | label: Str {
   half_inch       | 0.5          | "½ in"
   inch            | 1            | "1 in"
 }
+
+CutStep is Json
 
 // The cut is a whole number of steps. This is said without the sizes that the code rounds by.
 pub spec fn CutStep.allows(self, cut: Inches) -> Bool {

@@ -1,4 +1,4 @@
-import test_tabs { BrowserTab, css, open_tab }
+import test_tabs { BrowserTab, css, open_tab, wait }
 
 with test_tabs
 
@@ -155,4 +155,54 @@ test "a box with no whole step to spare is told of the finer cut" {
   expect tab.texts(css(".no-trim p")) == ["No cut in these steps helps, but a finer one would."]
   expect tab.texts(css(".own-trim"))
     == ["Only a finer cut helps", "No trim to one side helps", "No trim to one side helps"]
+}
+
+const at_a_hundredth = "0.2 in off the 22.2 in side, Magpie Post, $18.34"
+const at_a_half = "0.5 in off the 22.2 in side, Magpie Post, $18.34"
+
+test "the step outlasts a reload and an example, and isn't in the address" {
+  tab = open_tab("/")
+  tab.click("Kettlebell")
+  expect tab.texts(css(".bill, .headline")) == ["$32.67"]
+  tab.type(choice, "½ in")
+  wait(1s)
+  tab.reload()
+  tab.click("Desk lamp")
+  expect tab.value(choice) == "half_inch" and rows(tab)[0] == at_a_half
+
+  wait(1s)
+  expect tab.address() == "/?a=22.2&b=14&c=8&lb=4.2&zone=midway"
+  expect rows(open_tab(tab.address(), browser: "friend"))[0] == at_a_hundredth
+}
+
+test "two tabs share the latest choice" {
+  (first, second) = (open_tab("/"), open_tab("/"))
+  first.type(choice, "1 in")
+  second.type(choice, "½ in")
+  for tab in [first, second] {
+    expect tab.value(choice) == "half_inch" and rows(tab)[0] == at_a_half
+  }
+}
+
+test "a step that can't be read is a hundredth, until another is chosen" {
+  tab = open_tab("/")
+  tab.click("Keep this box")
+  tab.type(choice, "1 in")
+  tab.store(:local, "step", each("damaged", "", "0", "0.3", "null", `"eighth_inch"`))
+  expect rows(tab)[0] == at_a_hundredth
+  tab.reload()
+  expect tab.value(choice) == "hundredth" and rows(tab)[0] == at_a_hundredth
+  expect tab.texts(css("#my-boxes .size, .alert")) == ["22.2 × 14 × 8 in"]
+
+  tab.type(choice, "½ in")
+  tab.reload()
+  expect rows(tab)[0] == at_a_half
+}
+
+test "a step that can't be saved is still used" {
+  tab = open_tab("/")
+  if each(false, true) { tab.store(:local, "step", "damaged") }
+  tab.set_storage_full(true)
+  tab.type(choice, "½ in")
+  expect tab.value(choice) == "half_inch" and rows(tab)[0] == at_a_half
 }

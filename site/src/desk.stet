@@ -25,7 +25,16 @@ live saved = storage.slot("rates", Rates {})
 pub live rates = @saved.value
 pub live are_rates_unreadable = @saved.is_unreadable
 
-pub var step = CutStep.hundredth
+live saved_step = storage.slot("step", CutStep.hundredth)
+
+// The slot alone would keep its last value, if the damage came while the page was open. A choice
+// that couldn't be saved over the damage still counts.
+pub live step = if @saved_step.is_unreadable and not @saved_step.has_failed {
+  CutStep.hundredth
+} else {
+  @saved_step.value
+}
+
 pub live offers = find_offers(@rates, @parcel, @step)
 
 // What was typed before a run of trims and changes of box, to go back to.
@@ -41,7 +50,7 @@ pub fn save_card(carrier: Carrier, card: RateCard) {
   @saved.change(it => it.set_card(carrier, card))
 }
 
-pub fn choose_step(chosen: CutStep) { @step = chosen }
+pub fn choose_step(chosen: CutStep) { @saved_step.set(chosen) }
 
 pub fn try_trim(trim: Trim) { try_out(@entry.trimmed(trim.edge, trim.cut) else return) }
 pub fn use_box(box: Carton) { try_out(@entry.with_box(box)) }
