@@ -1,7 +1,7 @@
 // How finely a seller can cut a box.
 import json { Json }
 import ./rounding { steps_up }
-import ./units { Inches }
+import ./units { Inches, Side }
 
 // Sides are typed in hundredths, so that step allows every cut.
 pub table CutStep | size: Inches | label: Str {
@@ -23,8 +23,8 @@ pub spec fn CutStep.allows(self, cut: Inches) -> Bool {
   }
 }
 
-pub fn CutStep.round_up(self, cut: Inches) -> Inches {
-  require cut >= 0
+// A cut has the range of a side, since it's never deeper than the one that it comes off.
+pub fn CutStep.round_up(self, cut: Side) -> Inches {
   claim @allows(result) and result >= cut
   claim every other: Inches {
     if @allows(other) and other >= cut { other >= result }

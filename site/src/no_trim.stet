@@ -7,7 +7,7 @@ import ./parcel { Carton, Parcel }
 import ./rates { Rates, is_lower }
 import ./rounding { steps_up }
 import ./shrinking { smaller_never_raises_the_bill }
-import ./trimming { goods_rule_out_trims, step_rules_out_trims }
+import ./trimming { goods_rule_out_trims, smallest_trim, step_rules_out_trims }
 
 pub type NoTrim =
   | too_heavy(parts: Int)
@@ -110,7 +110,14 @@ pub fn why_none(rates: Rates, parcel: Parcel, step: CutStep) -> NoTrim {
   bill = rates.bill(parcel)
   can_shrink = is_lower(rates.bill(least), bill)
   lacks_room = goods_rule_out_trims(rates.cards(), parcel, step)
-  if step_rules_out_trims(rates.cards(), parcel, step) { return :needs_finer_step(lacks_room) }
+  if step_rules_out_trims(rates.cards(), parcel, step) {
+    // The finer cut leaves a box that does better, so the least box does too.
+    prove smallest_trim(rates.cards(), parcel, :hundredth, bill) is some(finer)
+      and has_room(parcel.trimmed(finer.edge, finer.cut).box, parcel)
+      and does_better(parcel.trimmed(finer.edge, finer.cut).box, rates, parcel)
+    return :needs_finer_step(lacks_room)
+  }
+
   if lacks_room { return :no_room(can_shrink) }
   if can_shrink {
     return if bill is none { :fits_if_smaller } else { :cheaper_if_smaller }

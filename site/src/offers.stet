@@ -35,7 +35,14 @@ pub fn find_offers(rates: Rates, parcel: Parcel, step: CutStep) -> List<Offer> {
   claim every offer in result { is_true(offer, rates, parcel) }
   claim every offer in result { step.allows(offer.trim.cut) }
 
-  price_drops(rates.cards(), parcel, step).map(trim => offer_for(trim, rates, parcel))
+  drops = price_drops(rates.cards(), parcel, step)
+
+  // A trim at any step is also one in hundredths.
+  prove every trim in drops {
+    keeps_its_promise(trim, rates.cards(), parcel, :hundredth, rates.bill(parcel))
+  }
+
+  drops.map(trim => offer_for(trim, rates, parcel))
 }
 
 // A seller who follows the offer's instruction gets all that it says.
@@ -106,6 +113,23 @@ pub proof fn no_smaller_cut_helps(
   prove price_drops(cards, parcel, step).first() is some(trim) and trim.cut <= cut
 }
 
+// Offers that leave the same box have the same price, saving and carrier, whatever their steps.
+pub proof fn step_never_changes_a_price(
+  rates: Rates,
+  parcel: Parcel,
+  step: CutStep,
+  other_step: CutStep,
+  offer: Offer,
+  other: Offer,
+) {
+  require find_offers(rates, parcel, step).has(offer)
+  require find_offers(rates, parcel, other_step).has(other)
+  require parcel.trimmed(offer.trim.edge, offer.trim.cut)
+    == parcel.trimmed(other.trim.edge, other.trim.cut)
+  claim offer.trim.price == other.trim.price
+  claim offer.saving == other.saving and offer.carrier == other.carrier
+}
+
 // From what's typed, through an offer's button, to the bill for what's then in the form.
 pub proof fn trying_an_offer_gets_its_price(
   rates: Rates,
@@ -120,12 +144,9 @@ pub proof fn trying_an_offer_gets_its_price(
 }
 
 fn offer_for(trim: Trim, rates: Rates, parcel: Parcel) -> Offer {
+  proved require keeps_its_promise(trim, rates.cards(), parcel, :hundredth, rates.bill(parcel))
   claim result.trim == trim
-
-  // A trim at any step is also one in hundredths.
-  claim if keeps_its_promise(trim, rates.cards(), parcel, :hundredth, rates.bill(parcel)) {
-    is_true(result, rates, parcel)
-  }
+  claim is_true(result, rates, parcel)
 
   trimmed = parcel.trimmed(trim.edge, trim.cut)
   carrier = rates.cheapest(trimmed).first() else panic("a trim has a price")

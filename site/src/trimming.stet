@@ -19,6 +19,7 @@ pub fn price_drops(cards: [RateCard], parcel: Parcel, step: CutStep) -> List<Tri
   claim terminates
   claim result.first() == smallest_trim(cards, parcel, step, bill)
   claim every trim in result { keeps_its_promise(trim, cards, parcel, step, bill) }
+  claim every trim in result { is_on_the_best_side(trim, cards, parcel) }
   claim every trim in result { trim.cut <= result[0].cut + look_ahead }
   claim each_is_deeper_and_cheaper(result)
   claim every edge: Edge { none_is_left_out(result, cards, parcel, step, edge) }
@@ -32,6 +33,7 @@ pub fn price_drops(cards: [RateCard], parcel: Parcel, step: CutStep) -> List<Tri
     invariant drops.first() == first
     invariant last.price == to_beat
     invariant every trim in drops { keeps_its_promise(trim, cards, parcel, step, bill) }
+    invariant every trim in drops { is_on_the_best_side(trim, cards, parcel) }
     invariant every trim in drops { trim.cut <= first.cut + look_ahead }
     invariant each_is_deeper_and_cheaper(drops)
 
@@ -53,6 +55,17 @@ pub fn price_drops(cards: [RateCard], parcel: Parcel, step: CutStep) -> List<Tri
   }
 
   drops
+}
+
+// Any side that could spare the same cut would cost more, or would cost the same and be no longer.
+spec fn is_on_the_best_side(trim: Trim, cards: [RateCard], parcel: Parcel) -> Bool {
+  every edge: Edge {
+    if 0 < trim.cut < parcel.box.side(edge) and parcel.trimmed(edge, trim.cut).holds_goods() {
+      there = lowest_price(cards, parcel.trimmed(edge, trim.cut))
+      is_lower(trim.price, there)
+        or (there == trim.price and parcel.box.side(edge) <= parcel.box.side(trim.edge))
+    }
+  }
 }
 
 spec fn each_is_deeper_and_cheaper(drops: [Trim]) -> Bool {
@@ -111,6 +124,7 @@ spec fn gets_below(
 // will do. Of two equal cuts, it takes the one that saves more.
 pub fn smallest_trim(cards: [RateCard], parcel: Parcel, step: CutStep, to_beat: Usd?) -> Trim? {
   claim if result is some(trim) { keeps_its_promise(trim, cards, parcel, step, to_beat) }
+  claim if result is some(trim) { is_on_the_best_side(trim, cards, parcel) }
   claim every edge: Edge { none_is_better(result, cards, parcel, step, edge, to_beat) }
 
   by_length = trim_edge(cards, parcel, step, :length, to_beat)
@@ -191,6 +205,7 @@ fn better(first: Trim?, second: Trim?) -> Trim? {
 // room for the goods, so would any deeper cut.
 fn trim_edge(cards: [RateCard], parcel: Parcel, step: CutStep, edge: Edge, to_beat: Usd?) -> Trim? {
   claim if result is some(trim) { keeps_its_promise(trim, cards, parcel, step, to_beat) }
+  claim if result is some(trim) { trim.edge == edge }
   claim none_is_better(result, cards, parcel, step, edge, to_beat)
 
   // This halves the gap between a cut that's too small and one that's enough.
