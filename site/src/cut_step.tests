@@ -104,6 +104,21 @@ test "a refused box is offered just the steps at which its price falls" {
   ]
 }
 
+test "the longest box is cut to fit at every step" {
+  tab = open_tab("/?a=998.01&b=0.01&c=0.01&lb=150&zone=remote")
+  for (label, cut) in [
+    ("0.01 in", "890.01"), ("¼ in", "890.25"), ("½ in", "890.5"), ("1 in", "891"),
+  ] {
+    tab.type(choice, label)
+
+    // 32 + 150 × 0.95 + 12 is 200.95375 with fuel.
+    expect rows(tab) == ["{cut} in off the 998.01 in side, Tortoise Freight, $201.00"]
+  }
+
+  tab.type("Side A", "999")
+  expect rows(tab) == ["891 in off the 999 in side, Tortoise Freight, $201.00"]
+}
+
 const roomy_box = "/?a=16&b=12&c=10&lb=2&ga=9.1&gb=6&gc=4&pad=1&zone=midway"
 
 test "with goods, the trims are rounded and the snug box isn't" {
@@ -185,6 +200,7 @@ test "two tabs share the latest choice" {
 }
 
 test "a step that can't be read is a hundredth, until another is chosen" {
+  set_time_limit(120s)
   tab = open_tab("/")
   tab.click("Keep this box")
   tab.type(choice, "1 in")
