@@ -48,34 +48,52 @@ The brief left these open:
 
 ## What's proved
 
-These hold for every parcel and every rate card that can be entered, at each of the four steps. They're about the figures that are handed to the page, and stop short of drawing them. The files are in site/src.
+These hold for every parcel and every rate card that can be entered, at each of the four cutting steps. They're about the figures that are handed to the page. Showing those figures, the chart's line, and saving anything in the browser aren't proved. The files are in site/src.
 
-- **The order of the sides never changes a price.** Any order of the box's three fields, or of the goods', is read as the same parcel. There's a parcel just when a zone is chosen and no field has a complaint, and it has the numbers that were read from the fields. It has no goods only if all three of their sides are blank, and goods never change a box's price (entry.stet, parcel.stet, pricing.stet).
-- **A carrier whose limits are exceeded is never named cheapest.** A carrier has a price just when the rounded parcel is within its limits, and rounding never lets a larger one through. Length, girth and weight each count as a reason for refusal just when that limit is passed. Those named cheapest are exactly the ones with the lowest price (measuring.stet, rates.stet).
-- **Each quote equals its listed charges to the cent,** and its total is what the carrier's stated order of rounding gives. The base, the weight charge, each fee and the fuel have the amount that the card states for that name, and only a line that comes to nothing is left out. The rounding line is between −1 and 5 cents, and is nothing for a carrier that rounds each charge. No price is negative (pricing.stet, against stated_price.stet).
-- **The billable weight** is the first of the carrier's steps that covers both the actual weight and the size. The weight "By size" is the rounded box's volume over the divisor, up to the hundredth of a pound (measuring.stet).
+### Prices
+
+- **The order of the sides never changes a price,** whether they're the box's or the goods' (entry.stet, parcel.stet).
+- **A complete form gives a parcel with the numbers that were read from it.** It's complete just when a zone is chosen and no field has a complaint. Goods that you've typed are never left out, and never change a box's price (entry.stet, pricing.stet).
+- **A carrier whose limits are exceeded is never named cheapest.** A carrier has a price just when the rounded parcel is within its limits, and rounding never lets a larger one through. A refusal names exactly the limits that were passed. Those named cheapest are exactly the ones with the lowest price (measuring.stet, rates.stet).
+- **Each quote equals its listed charges to the cent,** and its total follows the carrier's stated order of rounding. Each charge is what the card states, and only a line that comes to nothing is left out. The rounding line is between −1 and 5 cents, and is nothing for a carrier that rounds each charge. No price is negative (pricing.stet, against stated_price.stet).
+- **The billable weight** is the greater of the actual weight and the weight "By size", rounded up as the card says. "By size" is the rounded box's volume over the divisor, up to the hundredth of a pound (measuring.stet).
 - **A box that fits inside another never costs more** at the same weight and zone, and is never refused where the larger one is taken (shrinking.stet).
-- **No trim or box that's offered is too small for the padded goods.** That covers the smallest trim, the deeper ones, each carrier's own, the snug box and each kept box that has a price. A box is said to hold the goods just when one of the six ways to turn them fits, and one that doesn't gets no trims (goods.stet, offers.stet, snug.stet, ranking.stet).
-- **Every cut that's offered is a whole number of your steps,** and is on the side where it saves most, or the longest of those that save the same. That covers the smallest trim, the deeper ones and each carrier's own, among the sides that the goods can spare (cut_step.stet, trimming.stet, offers.stet).
-- **Your step never changes what a box costs.** No price is worked out from the step, and offers at two steps that leave the same box have the same price, saving and carrier (offers.stet).
-- **The trim is the smallest.** Here and for the deeper trims, only cuts that are a whole number of your steps and still hold the goods count. No smaller cut to any side would lower the bill, no equal cut would lower it further, and there's none only when no cut would help (trimming.stet, offers.stet).
-- **Every trim that's offered is true,** the deeper ones too. It cuts the side that it names and changes nothing else. Its price is the bill for that box, its carrier takes the box at that price, and its saving is the fall from today's bill (parcel.stet, offers.stet).
-- **No deeper trim is left out.** Each is deeper and cheaper than the one before. Any cut that lowers the bill, up to 3 inches past the smallest, is matched by an offer that's no deeper and no dearer. The search always ends, and never panics (trimming.stet, offers.stet).
-- **Trying a trim gets the price that was promised.** It rewrites one side's field, and the form then reads as the very parcel that was priced (entry.stet, proofs/entry.stet, offers.stet).
-- **When no trim helps, the advice can be followed.** A seller is told to shrink more sides just when some smaller box that holds the goods would do better, unless today's box is too small already or a finer step is advised. That's advised just when no whole number of your steps would help, and a cut in hundredths would. A parcel that's called too heavy is told the fewest parts that would be within a carrier's weight limit, whatever their size (no_trim.stet).
-- **No box that holds the goods beats the snug box.** Its bill, its carriers and its difference from today's bill are true, and it's offered just when someone takes it, and it's cheaper or today's box is refused or too small (goods.stet, snug.stet).
-- **None of your boxes that holds the goods beats the one marked best,** and one is marked just when there are goods and some box is usable. Every kept box is listed, with its true bill and carriers or the true reason that it has none. Those with a price come first, in the stated order (ranking.stet).
+
+### Trims
+
+These three cover both the trims that lower the bill and each carrier's own.
+
+- **No trim leaves too little room for your padded goods.** A box holds them just when one of the six ways to turn them fits, and a box that doesn't gets no trims (goods.stet, offers.stet).
+- **Every cut is a whole number of your steps.** Of the sides that can spare it, it's on the one where it saves most, or the longest of those that save the same (cut_step.stet, trimming.stet, offers.stet).
+- **The first trim is the smallest that helps,** among the cuts that your step and your goods allow. There's none only when no such cut helps (trimming.stet, offers.stet).
+
+The rest are about the bill, and leave out each carrier's own trim.
+
+- **A trim's price, saving and carrier are right** for the box that's left when the side that it names is cut (parcel.stet, offers.stet).
+- **Trying a trim gets the price that was promised,** and changes only that side's field (entry.stet, proofs/entry.stet, offers.stet).
+- **Your step never changes what a box costs.** Trims that leave the same box have the same price, saving and carrier at any step (offers.stet). That the page's other prices ignore the step is tested.
+- **The table has every cut that beats all the smaller ones,** as far as it reaches, among those that your step and your goods allow. Each row is deeper and cheaper than the one before. The search always ends, and never crashes (trimming.stet, offers.stet).
+- **When no trim helps, you're told to shrink the box just when that would work.** A finer step is advised if a cut in hundredths would help. Otherwise, shrinking several sides is advised if a smaller box that holds the goods would do better. A box that's already too small gets neither (no_trim.stet).
+- **A parcel that's too heavy is told the fewest parts that are light enough** for some carrier. The parts may still be refused for their size (no_trim.stet).
+
+### Boxes and rate cards
+
+- **The snug box holds your goods, and no box that holds them costs less.** Its bill, its carriers and its difference from today's bill are right. It's offered just when someone takes it, and it's cheaper or today's box is refused or too small (goods.stet, snug.stet).
+- **Every one of your boxes is listed,** with the right bill and carriers, or the right reason that it has none. Only those that hold the goods have a price, and they come first, in the order given above (ranking.stet).
+- **None of your boxes that holds the goods beats the one marked best.** One is marked just when there are goods, and some carrier takes one of your boxes that holds them (ranking.stet).
 - **Using a box gets the price that was shown for it,** and changes only the box's three fields (entry.stet, snug.stet, ranking.stet).
-- **The list has at most 20 boxes, and none twice.** A new box is refused just when there are 20, and keeping or removing one leaves the others (shelf.stet).
-- **Changing one carrier's card leaves the others alone** (rates.stet). A card that's laid out for the editor turns back into the same card (card_form.stet).
+- **The list has at most 20 boxes, and none twice.** A new box is refused just when there are 20 (shelf.stet).
+- **Keeping or removing a box, or changing a rate card, leaves the others alone** (shelf.stet, rates.stet). What's saved can still be lost: one damaged box or card sets the rest of its kind aside, and two tabs that save at the same instant can lose a change.
+- **Laying a card out for the editor loses nothing** (card_form.stet).
 
 ## What's only tested
 
 - All that the page shows, including the receipts, rulers, box, goods, chart and wording, the snug box's printed sides, and the label that's printed for each charge. Page tests compare these with figures worked out by hand.
-- That the page passes the current parcel, the step and the edited rates to the proved code, and that each button tries its own trim or box. A carrier's own trim comes from the proved search, but the page sets that up and names its side. The length and girth rulers judge their own margins.
+- The chart's line, between its dots and after the last. With goods given, it can show a price that no cut of that depth gets, so go by the table (see REVIEWS.md).
+- That the page passes the current parcel, the step and the edited rates to the proved code, that each button tries its own trim or box, and that "Undo trims" goes back. A carrier's own trim comes from the proved search, but the page sets that up, names its side and says why there's none. The length and girth rulers judge their own margins.
 - Reading numbers as people type them, and writing out money. Only a side that a trim or "Use this box" has written is proved to read back.
 - The reason that's given for a trim, and which of the deeper trims is pointed out. Where no box would do better, whether the weight or the goods are given as the cause. That the goods are named when they rule out every helpful trim, which is found by running the proved search with them and without.
-- The reach of 3 inches. At each step, the whole list of trims is compared with a search that tries every cut, on extreme boxes at the standard rates and on ordinary boxes at standard and edited ones, with and without goods.
+- That the table reaches 3 inches past the smallest trim. At each step, the whole list of trims is compared with a search that tries every cut, on extreme boxes at the standard rates and on ordinary boxes at standard and edited ones, with and without goods.
 - The figures on the three standard cards, and that each step of rounding or cutting has the size that its label says.
 - Editing and saving rates, also in two tabs at once, and asking before an edit is dropped.
 - Saving the boxes, also from two tabs, with a damaged list and with full storage, and the order of size among those with no price. Each change is made to the newest saved list, though a browser has no lock to order two saves that are milliseconds apart.
