@@ -40,3 +40,27 @@ All of it was on the built site, in headless Chromium. No other browser or real 
 - Odd spellings of numbers in the form, through the address and in the editor, the last also in German, French and Arabic.
 - Double clicks at four window sizes, repeated Escapes in the editor, a 21st box, and Back after another tab's changes.
 - Two tabs on one rate card, full storage, and damaged rates, boxes and step.
+
+## 2027-01-08, second review, at 7b48dff
+
+No new bug. The code hasn't changed since the review above, and both of its bugs were seen again. This one looked where that one didn't.
+
+### For the owner to decide
+
+Each of these was seen, and may be deliberate.
+
+- **Should changing the zone or the weight take away "Undo trims"?** Open `?a=16&b=12&c=10&lb=2&ga=9.1&gb=6&gc=4&pad=1&zone=midway`, press "Use this box", and choose zone 4 to compare. "Undo trims" is gone, though no side was retyped, and 16 × 12 × 10 is no longer on the page or in the address. A reload does the same.
+- **Should the rate editor take a decimal comma, as the parcel's form does?** In an English browser, a side of "8,5" is read as 8.5, but a rate of "5,10" is refused. The form allows it because some phones' keypads have no point, and on those a seller couldn't type cents.
+- **Should a side in eighths of an inch be accepted?** "8.125" and "1 1/2" are refused, with advice to use two decimals. A seller who then rounds down can be quoted too little.
+- **Should "Rows per page" be remembered?** For `?a=54&b=28&c=8&lb=30&zone=far`, choose 25. The first choice, 7, drops out of the list, and trying a trim puts the table back to 7.
+
+### What was tried
+
+All of it was on the built site, in headless Chromium. Phones were emulated, and no screen reader was tried.
+
+- The explanations, against a new model that tries every cut, on 1,315 random parcels at all four steps, with goods and without. That covered the reason for a trim, which deeper one is pointed out, why there's none, the rulers' margins, the working, each line of each receipt, the cut that the picture names, and all 3,572 trims on every page of the table, with their dots on the chart. Trying the last trim and undoing it was checked too. All agreed. Two of the messages for no trim never came up: "No cut in these steps helps" and "No carrier takes this weight".
+- Those parcels were priced at the standard rates, at 14 odd sets (free weight, no fees, a fee's line past its limit), and at 3 sets near the top of every range, with boxes near 999 × 250 × 250. No cent was lost, and the slowest took 0.2 seconds to draw.
+- The editor: "Fill in standard rates" over mistakes and over another tab's change, Enter to save, two tabs that disagree on a rounding rule, and an editor left open in a frozen tab or behind Back while another tab saved. No change was lost without warning.
+- Storage that's blocked outright, cleared from another tab, or full and then freed. Also removing a box and saving a card after storage was damaged under an open page, which kept the rest.
+- Trims and steps by keyboard, a repeated Enter, editing in the middle of a number, double taps, "&", "#" and "%" through the address, and a script that's slow to arrive.
+- Pictures of very long, flat and large boxes, the page and the editor at phone widths, and a carrier's panel in forced colors.
