@@ -39,11 +39,7 @@ pub view DeeperCuts() {
         }
       </p>
     </header>
-    <Staircase
-      bill={desk.rates.bill(desk.parcel)}
-      offers={desk.offers}
-      deepest={desk.parcel.goods?.deepest_cut(desk.parcel.box)}
-    />
+    <Staircase parcel={desk.parcel} bill={desk.rates.bill(desk.parcel)} offers={desk.offers}/>
     <div class="listing">
       <data_table.Table table={@table} label="Trims that lower the bill">
         view cell(offer, field) { <OfferCell offer={offer} field={field}/> }

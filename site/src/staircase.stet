@@ -1,5 +1,7 @@
 // Charts the bill against the size of the trim. It falls in steps, with a dot for each offer.
+import ./chart_line { Tread, find_treads }
 import ./offers { Offer }
+import ./parcel { Parcel }
 import ./trimming { look_ahead }
 import ./units { Inches, Usd, dollars, inches }
 
@@ -25,22 +27,15 @@ fn Scale.ticks(self) -> List<Inches> {
   List.filled_by(whole_inches / gap + 1, i => Inches(i * gap))
 }
 
-// A parcel that has no bill yet has no line until the first trim that makes it fit, and no line
-// goes past the deepest cut that the goods allow.
-fn steps(scale: Scale, bill: Usd?, offers: [Offer], deepest: Inches?) -> Text {
-  end = min(deepest else scale.reach, scale.reach)
-  var points = List<Text>()
-  for i in 0..=offers.size {
-    from = if i == 0 { Inches(0) } else { offers[i - 1].trim.cut }
-    to = offers.get(i)?.trim.cut else end
-    price = if i == 0 { bill else continue } else { offers[i - 1].trim.price }
-    points.push("{scale.x(from)},{scale.y(price)} {scale.x(to)},{scale.y(price)}")
-  }
+fn Scale.point(self, cut: Inches, price: Usd) -> Text { "{@x(cut)},{@y(price)}" }
 
-  points.join(" ")
+fn steps(scale: Scale, treads: [Tread]) -> Text {
+  treads
+    .map(tread => "{scale.point(tread.from, tread.price)} {scale.point(tread.to, tread.price)}")
+    .join(" ")
 }
 
-pub view Staircase(bill: Usd?, offers: [Offer], deepest: Inches?) {
+pub view Staircase(parcel: Parcel, bill: Usd?, offers: [Offer]) {
   first = offers.first() else return
   last = offers.last() else return
   scale = Scale {
@@ -62,7 +57,7 @@ pub view Staircase(bill: Usd?, offers: [Offer], deepest: Inches?) {
       <text class="cut" x={scale.x(tick)} y={axis + 15.0}>{inches(tick)}</text>
     }
     <text x={(left + right) / 2.0} y={axis + 34.0}>"Taken off one side"</text>
-    <polyline points={steps(scale, bill, offers, deepest)}/>
+    <polyline points={steps(scale, find_treads(parcel, bill, offers))}/>
     for offer in offers key offer.trim.cut {
       <circle
         data-carrier={offer.carrier}
