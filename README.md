@@ -32,7 +32,7 @@ The brief left these open:
 
 - **What's inside** is optional: three sides in any order, and the padding on each face, wall included, from 0 to 12 in. While all three sides are blank the padding isn't read, and a trim has no least thickness. Picking an example blanks the sides, and puts the padding back to 1.
 - **The snug box** is the goods with twice the padding added to each side. A box holds the goods when the snug box fits inside it, turned any way that's square to the walls. An exact fit holds. A box that doesn't hold them is still priced, with a warning, and gets no trims.
-- **Trims** are offered only if they leave a box that holds the goods, and the chart's line stops at the deepest cut that does. The page says when the goods rule out every helpful trim, and advises shrinking several sides only when the snug box would do better.
+- **Trims** are offered only if they leave a box that holds the goods. The page says when the goods rule out every helpful trim, and advises shrinking several sides only when the snug box would do better.
 - **Use this box** is offered for the snug box when someone takes it, and it's cheaper or today's box is refused or too small. A side over 999 in counts as refused. Using a box, snug or kept, writes its sides longest first and changes nothing else. It counts as one of a run of trims, all of which "Undo trims" takes back.
 - **Keep this box** adds the form's three sides to **My boxes**, even if the rest of the form is unfinished. The same sides in any order are one box, and a 21st is refused. The list is kept in the browser, apart from the rates, and isn't in the address. A damaged list is set aside with a warning.
 - **My boxes** run cheapest first, and ties go to the smaller volume, the shorter longest side and then the shorter middle side. With goods given, the first usable one is marked best. Then come those that are "Too small", and last any others that are "Refused", each in that same order of size.
@@ -42,13 +42,14 @@ The brief left these open:
 
 - **Cut in steps of**, beside the smallest trim, is 0.01 in, ¼ in, ½ in or 1 in. It starts at 0.01 in, and can still be changed when there's no trim.
 - **Each cut is rounded up** to a whole number of steps, whatever that leaves of the side. It goes on the side where it saves most, or the longer of two that save the same, and its price, saving, carrier and reason are those of the rounded cut. That goes for the smallest trim, each carrier's own, the deeper ones with their chart, and the picture. Trims that round to the same cut are listed once, and the deeper ones reach 3 in past the first that's offered.
-- **A rounded cut still has to leave a box that holds the goods.** If it would crush them, or take a whole side, the trim is the smallest whole number of steps that does help, on any side. If there's none but a finer cut would help, the page says so, and doesn't advise shrinking several sides. The chart's line still ends where the goods leave no more room, which may be between two steps.
+- **A rounded cut still has to leave a box that holds the goods.** If it would crush them, or take a whole side, the trim is the smallest whole number of steps that does help, on any side. If there's none but a finer cut would help, the page says so, and doesn't advise shrinking several sides.
+- **The chart's line** runs on from each dot only as far as that dot's own side can be cut and still leave a box, one that holds any goods. That may be between two steps. There it breaks off, and it starts again at the next dot, if any.
 - **The choice is kept in the browser,** for all of its tabs, and isn't in the address. If what's kept can't be read, it's 0.01 in, with no warning. A choice that can't be saved is still used until a reload. Picking an example leaves it alone. Changing it leaves the form and "Undo trims" alone, and goes back to the first page of deeper trims.
 - **The step never changes what a box costs,** so the snug box and My boxes are the same at every step.
 
 ## What's proved
 
-These hold for every parcel and every rate card that can be entered, at each of the four cutting steps. They're about the figures that are handed to the page. Showing those figures, the chart's line, and saving anything in the browser aren't proved. The files are in site/src.
+These hold for every parcel and every rate card that can be entered, at each of the four cutting steps. They're about the figures that are handed to the page. Showing those figures, and saving anything in the browser, aren't proved. The files are in site/src.
 
 ### Prices
 
@@ -73,6 +74,7 @@ The rest are about the bill, and leave out each carrier's own trim.
 - **Trying a trim gets the price that was promised,** and changes only that side's field (entry.stet, proofs/entry.stet, offers.stet).
 - **Your step never changes what a box costs.** Trims that leave the same box have the same price, saving and carrier at any step (offers.stet). That the page's other prices ignore the step is tested.
 - **The table has every cut that beats all the smaller ones,** as far as it reaches, among those that your step and your goods allow. Each row is deeper and cheaper than the one before. The search always ends, and never crashes (trimming.stet, offers.stet).
+- **The chart's line shows only bills that you can get.** At each whole number of your steps it has either nothing, or the bill for the best cut of that depth that leaves room for your goods. Where it falls to a dot, that's the dot's bill (chart_line.stet).
 - **When no trim helps, you're told to shrink the box just when that would work.** A finer step is advised if a cut in hundredths would help. Otherwise, shrinking several sides is advised if a smaller box that holds the goods would do better. A box that's already too small gets neither (no_trim.stet).
 - **A parcel that's too heavy is told the fewest parts that are light enough** for some carrier. The parts may still be refused for their size (no_trim.stet).
 
@@ -89,7 +91,7 @@ The rest are about the bill, and leave out each carrier's own trim.
 ## What's only tested
 
 - All that the page shows, including the receipts, rulers, box, goods, chart and wording, the snug box's printed sides, and the label that's printed for each charge. Page tests compare these with figures worked out by hand.
-- The chart's line, between its dots and after the last. With goods given, it can show a price that no cut of that depth gets, so go by the table (see REVIEWS.md).
+- That the chart's line runs as far as it may, and is drawn where its figures say, to the nearest pixel.
 - That the page passes the current parcel, the step and the edited rates to the proved code, that each button tries its own trim or box, and that "Undo trims" goes back. A carrier's own trim comes from the proved search, but the page sets that up, names its side and says why there's none. The length and girth rulers judge their own margins.
 - Reading numbers as people type them, and writing out money. Only a side that a trim or "Use this box" has written is proved to read back.
 - The reason that's given for a trim, and which of the deeper trims is pointed out. Where no box would do better, whether the weight or the goods are given as the cause. That the goods are named when they rule out every helpful trim, which is found by running the proved search with them and without.

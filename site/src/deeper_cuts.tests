@@ -108,12 +108,8 @@ test "only the trims that leave room for the goods are offered, also from the ad
   }
 }
 
-test "the chart's line stops at the deepest cut that the goods allow" {
+test "the chart's line reaches its edge when the goods leave plenty of room" {
   tab = open_tab("/")
-  type_goods(tab, "5", "20.2", "10", "1")
-
-  // That's 2 inches, which is half of the way across.
-  expect (tab.attribute(css(".staircase polyline"), "points") else "").ends_with(" 202,196")
   type_goods(tab, "1", "1", "1", "1")
   expect (tab.attribute(css(".staircase polyline"), "points") else "").ends_with(" 342,196")
 }

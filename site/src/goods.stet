@@ -25,14 +25,12 @@ pub fn Goods.fits_in(self, box: Carton) -> Bool {
   @padded(:length) <= box.length and @padded(:width) <= box.width and @padded(:height) <= box.height
 }
 
-// The most that can come off any one side. That side may end up along any of the goods' three.
-pub fn Goods.deepest_cut(self, box: Carton) -> Inches {
+// The most that can come off this side. What's left may end up along any of the goods' three.
+pub fn Goods.deepest_cut(self, box: Carton, edge: Edge) -> Inches {
   var deepest: Inches = 0
-  for edge in Edge.all {
-    for lies_along in Edge.all {
-      cut = box.side(edge) - @padded(lies_along)
-      if cut > deepest and @fits_in(box.trimmed(edge, cut)) { deepest = cut }
-    }
+  for lies_along in Edge.all {
+    cut = box.side(edge) - @padded(lies_along)
+    if cut > deepest and @fits_in(box.trimmed(edge, cut)) { deepest = cut }
   }
 
   deepest

@@ -25,18 +25,20 @@ test "goods are never slanted to fit" {
 }
 
 test "the deepest cut may need the goods turned" {
-  expect Goods { size: Carton(12, 11, 9), padding: 0 }.deepest_cut(Carton(12, 12, 11)) == 3
+  goods = Goods { size: Carton(12, 11, 9), padding: 0 }
+  expect Edge.all.map(edge => goods.deepest_cut(Carton(12, 12, 11), edge)) == [3, 3, 2]
 }
 
-test "some side can spare the deepest cut, and none a hundredth more" (seed: Int) {
+test "each side can spare its deepest cut, and not a hundredth more" (seed: Int, edge: Edge) {
   var rng = random.new(seed)
   empty = ordinary_parcel(edit rng)
-  parcel = with_ordinary_goods(edit rng, empty)
-  deepest = parcel.goods?.deepest_cut(parcel.box) else panic("it has goods")
-  expect can_spare(parcel, deepest) == parcel.holds_goods()
-  expect not can_spare(parcel, deepest + 0.01)
+  for parcel in [empty, with_ordinary_goods(edit rng, empty)] {
+    deepest = parcel.deepest_cut(edge)
+    expect can_spare(parcel, edge, deepest) == parcel.holds_goods()
+    expect not can_spare(parcel, edge, deepest + 0.01)
+  }
 }
 
-fn can_spare(parcel: Parcel, cut: Inches) -> Bool {
-  Edge.all.any(edge => cut < parcel.box.side(edge) and parcel.trimmed(edge, cut).holds_goods())
+fn can_spare(parcel: Parcel, edge: Edge, cut: Inches) -> Bool {
+  cut < parcel.box.side(edge) and parcel.trimmed(edge, cut).holds_goods()
 }

@@ -93,4 +93,14 @@ pub fn Parcel.holds_goods(self) -> Bool {
   (@goods else return true).fits_in(@box)
 }
 
+// The most that can come off this side and still leave a box, which holds any goods.
+pub fn Parcel.deepest_cut(self, edge: Edge) -> Inches {
+  claim 0 <= result < @box.side(edge)
+  claim every cut: Inches {
+    if 0 < cut < @box.side(edge) { has_room(@box.trimmed(edge, cut), self) == (cut <= result) }
+  }
+
+  (@goods else return @box.side(edge) - 0.01).deepest_cut(@box, edge)
+}
+
 pub fn Carton.text(self) -> Text { "{plain(@length)} × {plain(@width)} × {plain(@height)} in" }

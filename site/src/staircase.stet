@@ -29,10 +29,17 @@ fn Scale.ticks(self) -> List<Inches> {
 
 fn Scale.point(self, cut: Inches, price: Usd) -> Text { "{@x(cut)},{@y(price)}" }
 
-fn steps(scale: Scale, treads: [Tread]) -> Text {
-  treads
-    .map(tread => "{scale.point(tread.from, tread.price)} {scale.point(tread.to, tread.price)}")
-    .join(" ")
+// The corners of each unbroken stretch of the line. A dot that stands alone has no stretch.
+fn strokes(scale: Scale, treads: [Tread]) -> List<Text> {
+  var stretches = List<List<Text>>()
+  for i, tread in treads {
+    if i == 0 or treads[i - 1].to < tread.from { stretches.push([]) }
+    edit corners = stretches[stretches.size - 1]
+    corners.push(scale.point(tread.from, tread.price))
+    if tread.to > tread.from { corners.push(scale.point(tread.to, tread.price)) }
+  }
+
+  stretches.filter(corners => corners.size > 1).map(corners => corners.join(" "))
 }
 
 pub view Staircase(parcel: Parcel, bill: Usd?, offers: [Offer]) {
@@ -57,7 +64,9 @@ pub view Staircase(parcel: Parcel, bill: Usd?, offers: [Offer]) {
       <text class="cut" x={scale.x(tick)} y={axis + 15.0}>{inches(tick)}</text>
     }
     <text x={(left + right) / 2.0} y={axis + 34.0}>"Taken off one side"</text>
-    <polyline points={steps(scale, find_treads(parcel, bill, offers))}/>
+    for i, corners in strokes(scale, find_treads(parcel, bill, offers)) key i {
+      <polyline points={corners}/>
+    }
     for offer in offers key offer.trim.cut {
       <circle
         data-carrier={offer.carrier}
