@@ -37,6 +37,38 @@ test "a link that's cut short in its zone isn't priced for some other zone" {
   expect tab.texts(css(".results:not(.stale) .bill, .advice")) == ["$11.01"]
 }
 
+// Whatever speaks of a parcel's price, trim or shape. It's counted even if it's faded.
+const figures = ".bill, .standing, .headline, .own-trim, .staircase, [data-edge], #my-boxes td"
+
+fn has_figures(tab: BrowserTab) -> Bool {
+  tab.count(css(figures)) > 0 or tab.screen().contains("$")
+}
+
+test "there are no prices until the form has been complete, and then its last parcel's stay" {
+  tab = open_tab("/")
+  if each(false, true) { tab.click("Keep this box") }
+  expect has_figures(tab)
+  tab.visit("/?a=54&b=28&c=8&lb=30")
+  expect tab.texts(css(".advice")) == ["Destination is needed."]
+  expect tab.count(css(".waiting")) == 1 and not has_figures(tab)
+
+  tab.type("Destination", "Zone 4: Coast to coast")
+  expect tab.texts(css(".results:not(.stale) .bill")) == ["$59.30"]
+  tab.type("Side A", "")
+  expect tab.texts(css(".results.stale .bill")) == ["$59.30"]
+
+  wait(1s)
+  tab.reload()
+  expect tab.texts(css(".advice")) == ["Side A is needed."] and not has_figures(tab)
+
+  // An example keeps the zone. Jackrabbit's is 9.30 + 19 × 0.77, and 2.94 for fuel.
+  tab.click("Desk lamp")
+  expect tab.texts(css(".results:not(.stale) .bill")) == ["$26.87"]
+  tab.visit("/?a=54&b=28&c=8&lb=30")
+  tab.click("Desk lamp")
+  expect tab.texts(css(".results:not(.stale) .bill")) == ["$22.07"]
+}
+
 const link_parts: List<Text> = ["a=25", "b=16", "c=14", "lb=32", "zone=remote"]
 
 fn form_values(tab: BrowserTab) -> List<Text> {
