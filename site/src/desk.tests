@@ -80,6 +80,7 @@ test "a link is priced only when all of it has arrived" {
   size = each(1..=whole.size)
   tab = open_tab("/?{whole.first_bytes(size)}")
   expect (tab.count(css(".results.stale")) == 0) == (size == whole.size)
+  expect has_figures(tab) == (size == whole.size)
 }
 
 test "a link that has lost any one part keeps the others, and asks for just that one" {
@@ -89,6 +90,48 @@ test "a link that has lost any one part keeps the others, and asks for just that
   kept[lost] = ""
   expect form_values(tab) == kept
   expect tab.count(css(".advice")) == 1 and tab.count(css(".results.stale")) == 1
+}
+
+type Part = Int where 0 <= it <= 3
+type Move = blank(Part) | spoil(Part) | fill(Part) | reload
+type Moves = List<Move> where it.size <= 8
+
+// The link is whole if `lost` is none, and has no zone if that's 4.
+type LostPart = Int where 0 <= it <= 4
+
+test "the page shows the last parcel that's been in the form since it opened, or none" (
+  lost: LostPart?,
+  moves: Moves,
+) {
+  set_time_limit(120s)
+  tab = open_tab("/?{link_parts.filter(part => link_parts.find(part) != lost).join("&")}")
+  reference = open_tab("/", browser: "friend")
+  labels = ["Side A", "Side B", "Side C", "Weight"]
+  var last_complete: List<Text>? = none
+  for at, move in [Move.reload] + moves {
+    match move {
+      :blank(part) => tab.type(labels[part], "")
+      :spoil(part) => tab.type(labels[part], "0")
+      :fill(part) => {
+        tab.type(labels[part], "{10 + at}")
+        tab.type("Destination", "Zone 4: Coast to coast")
+      }
+      :reload => {
+        wait(1s)
+        tab.reload()
+        last_complete = none
+      }
+    }
+
+    typed = form_values(tab)
+    if not typed.has("") and not typed.has("0") { last_complete = typed }
+    if last_complete is some([a, b, c, weight, zone]) {
+      reference.visit("/?a={a}&b={b}&c={c}&lb={weight}&zone={zone}")
+      expect has_figures(tab) and tab.texts(css(".results")) == reference.texts(css(".results"))
+    } else {
+      expect not has_figures(tab)
+    }
+  }
 }
 
 test "a lost zone is still asked for after typing and a reload, and an example brings its own" {
@@ -135,6 +178,7 @@ test "a link with goods is priced only when all of it has arrived" {
   size = each(1..=goods_query.size)
   tab = open_tab("/?{goods_query.first_bytes(size)}")
   expect (tab.count(css(".results.stale")) == 0) == (size == goods_query.size)
+  expect has_figures(tab) == (size == goods_query.size)
 }
 
 test "a link that has lost its padding, or a side of its goods, asks for just that" {
