@@ -2,7 +2,7 @@
 
 A shipping calculator that shows why a box costs what it does, and how little it has to shrink to cost less. It runs in the browser, with no server. The three carriers and their rates are invented.
 
-Type a box's sides in inches, its weight in pounds and a zone, or pick an example. The page names the cheapest carrier, draws the box against each limit and itemizes each price. **Try this trim** makes the smallest cut that lowers the bill, and a chart shows what deeper cuts would save. **Cut in steps of** rounds the cuts up to what your knife can make. Say **What's inside**, and it offers only trims and boxes that hold your goods. **Keep this box** adds a size to **My boxes**, where the ones that you stock are compared. **Edit rates** changes a carrier's card, which is kept in your browser. Escape, or leaving the page, asks before unsaved changes are dropped, though a phone may reload without asking. The page's address holds the parcel but not the rates, so someone who opens your link sees it at their own. If a link has lost a part, the page asks for that part and shows no price.
+Type a box's sides in inches, its weight in pounds and a zone, or pick an example. The page names the cheapest carrier, draws the box against each limit and itemizes each price. **Try this trim** makes the smallest cut that lowers the bill, and a chart shows what deeper cuts would save. **Cut in steps of** rounds the cuts up to what your knife can make. Say **What's inside**, and it offers only trims and boxes that hold your goods. **Keep this box** adds a size to **My boxes**, where the ones that you stock are compared. **Edit rates** changes a carrier's card, which is kept in your browser. Escape, or leaving the page, asks before unsaved changes are dropped, though a phone may reload without asking. The page's address holds the parcel but not the rates, so someone who opens your link sees it at their own. If a link has lost a part, the page asks for that part. It shows no price, trim or pictured box until the form has been complete once, and after that your last complete parcel stays, faded, while a field is retyped.
 
 It's written in Stet, whose pages are experimental, and has been tried only in Chromium.
 
@@ -100,6 +100,7 @@ The rest are about the bill, and leave out each carrier's own trim.
 - Editing and saving rates, also in two tabs at once, and asking before an edit is dropped.
 - Saving the boxes, also from two tabs, with a damaged list and with full storage, and the order of size among those with no price. Each change is made to the newest saved list, though a browser has no lock to order two saves that are milliseconds apart.
 - Keeping the step, also in two tabs and with damaged or full storage, and that it leaves the form, the address and "Undo trims" alone.
+- That the page only ever prices a parcel that has been in the form, which is tried on drawn links, edits and reloads.
 - The address, whole or cut short. It follows the form after a pause of 0.3 seconds.
 
 ## What's checked as it runs

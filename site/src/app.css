@@ -20,15 +20,8 @@ footer { font-size: 0.85rem; text-align: center; }
 .alert { margin: 0 0 1rem; }
 .stale { opacity: 0.25; filter: grayscale(1) blur(2px); }
 
-.waiting {
-  position: absolute;
-  z-index: 1;
-  inset: 1.5rem 1rem auto;
-  padding: 1.5rem;
-  font-size: 1.1rem;
-  font-weight: 600;
-  text-align: center;
-}
+.waiting { padding: 1.5rem; font-size: 1.1rem; font-weight: 600; text-align: center; }
+.covering { position: absolute; z-index: 1; inset: 1.5rem 1rem auto; }
 
 @media (width > 70rem) and (height > 44rem) {
   .inputs { position: sticky; top: 1rem; }

@@ -33,14 +33,18 @@ view Page() {
         <p class="alert warning">"Your saved rates couldn't be read, so these are the {shown}."</p>
       }
       if not desk.is_complete {
-        <p class="waiting paper">"Finish your parcel's details to see its prices."</p>
+        <p class="waiting paper" class.covering={desk.parcel is not none}>
+          "Finish your parcel's details to see its prices."
+        </p>
       }
       <div class="results" class.stale={not desk.is_complete} inert={not desk.is_complete}>
-        <Verdict/>
-        <MyBoxes/>
-        <CarrierPanels/>
-        if not desk.offers.is_empty() {
-          <DeeperCuts key="{desk.parcel.box.text()} by {desk.step.name}"/>
+        if desk.parcel is some(parcel) {
+          <Verdict parcel={parcel}/>
+          <MyBoxes parcel={parcel}/>
+          <CarrierPanels parcel={parcel}/>
+          if not desk.offers.is_empty() {
+            <DeeperCuts parcel={parcel} key="{parcel.box.text()} by {desk.step.name}"/>
+          }
         }
       </div>
       <Glossary/>

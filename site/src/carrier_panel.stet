@@ -2,6 +2,7 @@
 import icons { Icon }
 import ./carriers { Carrier }
 import ./desk
+import ./parcel { Parcel }
 import ./pricing { price }
 import ./rate_card { RateCard }
 import ./rate_editor { RateEditor }
@@ -10,16 +11,16 @@ import ./trimming { goods_rule_out_trims, smallest_trim, step_rules_out_trims }
 import ./units { Usd, dollars, inches }
 import ./working { Working }
 
-pub view CarrierPanels() {
+pub view CarrierPanels(parcel: Parcel) {
   <div class="carriers">
-    for carrier in Carrier.all { <CarrierPanel carrier={carrier}/> }
+    for carrier in Carrier.all { <CarrierPanel carrier={carrier} parcel={parcel}/> }
   </div>
 }
 
-view CarrierPanel(carrier: Carrier) {
+view CarrierPanel(carrier: Carrier, parcel: Parcel) {
   var is_editing = false
   live card = desk.rates.card(carrier)
-  live is_cheapest = desk.rates.cheapest(desk.parcel).has(carrier)
+  live is_cheapest = desk.rates.cheapest(parcel).has(carrier)
 
   <article
     class="paper"
@@ -33,16 +34,16 @@ view CarrierPanel(carrier: Carrier) {
         <h2>{carrier.title}</h2>
         <small class="muted">{carrier.motto}</small>
       </div>
-      <Standing offered={price(@card, desk.parcel)} is_cheapest={@is_cheapest}/>
-      <OwnTrim card={@card}/>
+      <Standing offered={price(@card, parcel)} parcel={parcel} is_cheapest={@is_cheapest}/>
+      <OwnTrim card={@card} parcel={parcel}/>
     </header>
     <section>
       <h3 class="eyebrow">"Against the limits"</h3>
-      <Rulers card={@card} parcel={desk.parcel}/>
+      <Rulers card={@card} parcel={parcel}/>
     </section>
     <section>
       <h3 class="eyebrow">"Worked out in this order"</h3>
-      <Working card={@card} parcel={desk.parcel}/>
+      <Working card={@card} parcel={parcel}/>
     </section>
     <footer>
       <button
@@ -68,9 +69,9 @@ view Logo(carrier: Carrier) {
   }
 }
 
-view Standing(offered: Usd?, is_cheapest: Bool) {
+view Standing(offered: Usd?, parcel: Parcel, is_cheapest: Bool) {
   <p class="standing">
-    if offered is some(total) and desk.rates.bill(desk.parcel) is some(bill) {
+    if offered is some(total) and desk.rates.bill(parcel) is some(bill) {
       <strong>{dollars(total)}</strong>
       <span class="rank">
         if is_cheapest { "Cheapest" } else { "{dollars(total - bill)} more" }
@@ -82,15 +83,15 @@ view Standing(offered: Usd?, is_cheapest: Bool) {
 }
 
 // The smallest trim for a seller who has to use this carrier, whether or not it's the cheapest.
-view OwnTrim(card: RateCard) {
+view OwnTrim(card: RateCard, parcel: Parcel) {
   <p class="own-trim">
-    if smallest_trim([card], desk.parcel, desk.step, price(card, desk.parcel)) is some(trim) {
-      side = desk.parcel.box.side(trim.edge)
+    if smallest_trim([card], parcel, desk.step, price(card, parcel)) is some(trim) {
+      side = parcel.box.side(trim.edge)
       <b>{dollars(trim.price)}</b>
       " with {inches(trim.cut)} off the {inches(side)} side"
     } else {
-      lacks_room = goods_rule_out_trims([card], desk.parcel, desk.step)
-      "{why_no_own_trim(lacks_room, step_rules_out_trims([card], desk.parcel, desk.step))}"
+      lacks_room = goods_rule_out_trims([card], parcel, desk.step)
+      "{why_no_own_trim(lacks_room, step_rules_out_trims([card], parcel, desk.step))}"
     }
   </p>
 }

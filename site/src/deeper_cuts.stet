@@ -2,6 +2,7 @@
 import extra/data_table { Query }
 import ./desk
 import ./offers { Offer }
+import ./parcel { Parcel }
 import ./staircase { Staircase }
 import ./trimming { look_ahead }
 import ./units { dollars, inches }
@@ -18,7 +19,7 @@ const columns = [
   data_table.actions_column("Try", width: 64),
 ]
 
-pub view DeeperCuts() {
+pub view DeeperCuts(parcel: Parcel) {
   var query = Query { page_size: rows_per_page }
   live table = data_table.table(
     desk.offers,
@@ -32,14 +33,14 @@ pub view DeeperCuts() {
     <header>
       <h2>"If you can spare a little more"</h2>
       <p class="muted">
-        which = if desk.parcel.goods is none { "each one" } else { "each that your goods allow" }
+        which = if parcel.goods is none { "each one" } else { "each that your goods allow" }
         "The bill falls in steps. Here's {which}, up to {inches(look_ahead)} past the smallest trim."
         if desk.step is not :hundredth {
           " Cuts are rounded up to a multiple of {desk.step.label}."
         }
       </p>
     </header>
-    <Staircase parcel={desk.parcel} bill={desk.rates.bill(desk.parcel)} offers={desk.offers}/>
+    <Staircase parcel={parcel} bill={desk.rates.bill(parcel)} offers={desk.offers}/>
     <div class="listing">
       <data_table.Table table={@table} label="Trims that lower the bill">
         view cell(offer, field) { <OfferCell offer={offer} field={field}/> }

@@ -4,7 +4,7 @@ import storage
 import ./carriers { Carrier }
 import ./cut_step { CutStep }
 import ./entry { Entry, usual_padding }
-import ./offers { find_offers }
+import ./offers { Offer, find_offers }
 import ./parcel { Carton, Zone }
 import ./rate_card { RateCard }
 import ./rates { Rates }
@@ -16,8 +16,8 @@ const first_example = Sample.lamp.entry()
 pub var entry = entry_in_address() else first_example
 
 // The latest entry that made sense. It stays on the page, faded, while a field is being retyped,
-// so that the layout doesn't jump at every key.
-pub var parcel = @entry.parcel() else first_example.parcel() else panic("a sample is a valid entry")
+// so that the layout doesn't jump at every key. It's none until the form has been complete.
+pub var parcel = @entry.parcel()
 
 pub live is_complete = @entry.parcel() is not none
 
@@ -35,7 +35,11 @@ pub live step = if @saved_step.is_unreadable and not @saved_step.has_failed {
   @saved_step.value
 }
 
-pub live offers = find_offers(@rates, @parcel, @step)
+pub live offers = if @parcel is some(parcel) {
+  find_offers(@rates, parcel, @step)
+} else {
+  List<Offer>()
+}
 
 // What was typed before a run of trims and changes of box, to go back to.
 pub var untrimmed: Entry? = none

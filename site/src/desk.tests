@@ -1,5 +1,7 @@
+import random
 import test_tabs { BrowserTab, css, open_tab, wait }
 import ./helpers { type_goods, type_parcel }
+import ./units { dollars }
 
 with test_tabs
 
@@ -92,29 +94,28 @@ test "a link that has lost any one part keeps the others, and asks for just that
   expect tab.count(css(".advice")) == 1 and tab.count(css(".results.stale")) == 1
 }
 
-type Part = Int where 0 <= it <= 3
-type Move = blank(Part) | spoil(Part) | fill(Part) | reload
-type Moves = List<Move> where it.size <= 8
+type Move = blank | spoil | fill | finish | reload
 
-// The link is whole if `lost` is none, and has no zone if that's 4.
-type LostPart = Int where 0 <= it <= 4
-
-test "the page shows the last parcel that's been in the form since it opened, or none" (
-  lost: LostPart?,
-  moves: Moves,
-) {
+test "the page shows the last parcel that's been in the form since it opened, or none" {
   set_time_limit(120s)
+
+  // The last of these loses nothing.
+  lost = each(0..=link_parts.size)
   tab = open_tab("/?{link_parts.filter(part => link_parts.find(part) != lost).join("&")}")
-  reference = open_tab("/", browser: "friend")
   labels = ["Side A", "Side B", "Side C", "Weight"]
-  var last_complete: List<Text>? = none
-  for at, move in [Move.reload] + moves {
-    match move {
-      :blank(part) => tab.type(labels[part], "")
-      :spoil(part) => tab.type(labels[part], "0")
-      :fill(part) => {
-        tab.type(labels[part], "{10 + at}")
-        tab.type("Destination", "Zone 4: Coast to coast")
+  var rng = random.new(lost), last_complete: List<Text>? = none
+  for at in 0..20 {
+    label = labels[rng.below(labels.size)]
+    match if at == 0 { Move.reload } else { Move.all[rng.below(Move.all.size)] } {
+      :blank => tab.type(label, "")
+      :spoil => tab.type(label, "0")
+      :fill => tab.type(label, "{10 + at}")
+      :finish => {
+        for other in labels.filter(other => tab.value(other) is "" | "0") {
+          tab.type(other, "{10 + at}")
+        }
+
+        if tab.value("Destination") == "" { tab.type("Destination", "Zone 4: Coast to coast") }
       }
       :reload => {
         wait(1s)
@@ -126,8 +127,12 @@ test "the page shows the last parcel that's been in the form since it opened, or
     typed = form_values(tab)
     if not typed.has("") and not typed.has("0") { last_complete = typed }
     if last_complete is some([a, b, c, weight, zone]) {
-      reference.visit("/?a={a}&b={b}&c={c}&lb={weight}&zone={zone}")
-      expect has_figures(tab) and tab.texts(css(".results")) == reference.texts(css(".results"))
+      last =
+        Entry { a, b, c, weight, zone: Zone.from_name(zone) }.parcel() else panic("it's complete")
+      bill = Rates {}.bill(last) else panic("these parcels are all taken")
+      expect tab.texts(css(".bill")) == [dollars(bill)]
+      expect tab.attribute(css("#verdict svg[role=img]"), "aria-label")
+        == "A box of {last.box.text()}"
     } else {
       expect not has_figures(tab)
     }

@@ -4,7 +4,7 @@ import storage
 import extra/data_table
 import ./carriers { titles }
 import ./desk
-import ./parcel { Carton }
+import ./parcel { Carton, Parcel }
 import ./ranking { Candidate, best_box, rank_boxes }
 import ./shelf { Keeping, Shelf, max_boxes }
 import ./snug_panel { UseBoxButton }
@@ -61,7 +61,7 @@ const columns = [
   data_table.actions_column("Use or remove", width: 170),
 ]
 
-pub view MyBoxes() {
+pub view MyBoxes(parcel: Parcel) {
   <section id="my-boxes" class="paper" aria-label="My boxes" tabindex="-1">
     <header>
       <h2>"My boxes"</h2>
@@ -76,13 +76,13 @@ pub view MyBoxes() {
     if @saved.is_unreadable {
       <p class="alert warning">"Your saved list of boxes couldn't be read."</p>
     }
-    if not @boxes.is_empty() { <Ranking/> }
+    if not @boxes.is_empty() { <Ranking parcel={parcel}/> }
   </section>
 }
 
-view Ranking() {
-  live ranked = rank_boxes(desk.rates, desk.parcel, @boxes)
-  live best = best_box(@ranked, desk.parcel)
+view Ranking(parcel: Parcel) {
+  live ranked = rank_boxes(desk.rates, parcel, @boxes)
+  live best = best_box(@ranked, parcel)
   live table = data_table.table(@ranked, listed => listed.box.text(), columns)
 
   <data_table.Table table={@table} label="My boxes, cheapest first">

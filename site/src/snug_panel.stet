@@ -2,13 +2,13 @@
 import ./carriers { titles }
 import ./desk
 import ./goods { Goods }
-import ./parcel { Carton, Edge }
+import ./parcel { Carton, Edge, Parcel }
 import ./snug { price_snug }
 import ./units { Usd, dollars, plain }
 
-pub view SnugPanel(goods: Goods) {
+pub view SnugPanel(parcel: Parcel, goods: Goods) {
   sides = Edge.all.map(edge => plain(goods.padded(edge))).join(" × ")
-  priced = price_snug(desk.rates, desk.parcel)
+  priced = price_snug(desk.rates, parcel)
 
   <div class="snug">
     <div>

@@ -6,28 +6,28 @@ import ./cut_step { CutStep }
 import ./desk
 import ./no_trim { why_none }
 import ./offers { Offer, steepest_later }
-import ./parcel { Carton }
+import ./parcel { Parcel }
 import ./snug_panel { SnugPanel }
 import ./trimming { Trim }
 import ./units { dollars }
 
-pub view Verdict() {
+pub view Verdict(parcel: Parcel) {
   <section id="verdict" class="verdict paper" aria-label="Cheapest price" tabindex="-1">
     <div class="words">
-      <Cheapest/>
+      <Cheapest parcel={parcel}/>
       <TrimsSoFar/>
-      <Tip/>
-      if desk.parcel.goods is some(goods) { <SnugPanel goods={goods}/> }
+      <Tip parcel={parcel}/>
+      if parcel.goods is some(goods) { <SnugPanel parcel={parcel} goods={goods}/> }
     </div>
-    <BoxPicture box={desk.parcel.box} goods={desk.parcel.goods} trim={desk.offers.first()?.trim}/>
+    <BoxPicture box={parcel.box} goods={parcel.goods} trim={desk.offers.first()?.trim}/>
   </section>
 }
 
-view Cheapest() {
-  live winners = desk.rates.cheapest(desk.parcel)
+view Cheapest(parcel: Parcel) {
+  live winners = desk.rates.cheapest(parcel)
 
   <div class="answer" role="status">
-    if desk.rates.bill(desk.parcel) is some(bill) {
+    if desk.rates.bill(parcel) is some(bill) {
       <h2 class="eyebrow">
         if @winners.size > 1 { "Tied for cheapest" } else { "Cheapest" }
       </h2>
@@ -40,7 +40,7 @@ view Cheapest() {
       <h2 class="eyebrow">"Over the limits"</h2>
       <p class="nobody">"No carrier takes this parcel."</p>
     }
-    if not desk.parcel.holds_goods() {
+    if not parcel.holds_goods() {
       <p class="too-small">
         <Icon name={icons.triangle_alert}/>"This box is too small for your goods and their padding."
       </p>
@@ -60,7 +60,7 @@ view TrimsSoFar() {
 }
 
 // The choice of step stays drawn, so it keeps the focus when it makes the trim come or go.
-view Tip() {
+view Tip(parcel: Parcel) {
   <div class="tip" class.no-trim={desk.offers.is_empty()}>
     <header>
       <h2 class="eyebrow">
@@ -71,7 +71,7 @@ view Tip() {
     if desk.offers.first() is some(offer) {
       <SmallestTrim offer={offer}/>
     } else {
-      <p>{why_none(desk.rates, desk.parcel, desk.step).text()}</p>
+      <p>{why_none(desk.rates, parcel, desk.step).text()}</p>
     }
   </div>
 }
