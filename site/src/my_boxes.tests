@@ -157,6 +157,35 @@ test "a damaged list is set aside with a warning, and leaves the saved rates alo
   expect tab.stored(:local, "rates") == saved_rates
 }
 
+const some_unread = "Some of your saved boxes couldn't be read."
+
+fn size_of(length: Int) -> Text { "{length} × 4 × 3 in" }
+
+test "one damaged box is left out with a warning, until a box is kept or removed" {
+  set_time_limit(120s)
+  tab = open_tab("/")
+  for length in 5..=24 { keep(tab, length, 4, 3) }
+  tab.click("Desk lamp")
+  wait(1s)
+  whole = tab.stored(:local, "boxes") else panic("the boxes were saved")
+  tab.store(:local, "boxes", whole.replace(`"length":12`, `"length":0`))
+  if each(false, true) { tab.reload() }
+  var listed = List.filled_by(20, i => size_of(i + 5)).filter(size => size != size_of(12))
+  expect sizes(tab) == listed and tab.texts(css(".alert")) == [some_unread]
+
+  if each(false, true) {
+    tab.click("Keep this box")
+    listed.push("22.2 × 14 × 8 in")
+  } else {
+    tab.click("Remove 5 × 4 × 3 in")
+    listed.remove(0)
+  }
+
+  expect sizes(tab) == listed and tab.count(css(".alert")) == 0
+  tab.reload()
+  expect sizes(tab) == listed and tab.count(css(".alert")) == 0
+}
+
 test "a box that couldn't be saved isn't said to have been added, and can be tried again" {
   tab = open_tab("/")
   tab.set_storage_full(true)
