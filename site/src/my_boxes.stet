@@ -11,7 +11,7 @@ import ./snug_panel { UseBoxButton }
 import ./units { dollars }
 
 // This has a slot of its own, so that damage to it can't touch the rates.
-live saved = storage.slot("boxes", Shelf())
+live saved = storage.slot("boxes", Shelf(), from_text: Shelf.read)
 live boxes = @saved.value.boxes
 
 pub view KeepButton() {

@@ -18,6 +18,8 @@ pub type Keeping = added | already_kept | full
 
 pub fn Shelf.new() -> Shelf { Shelf { boxes: [] } }
 
+pub fn Shelf.read(text: Str) -> Shelf? { json.try_decode<Shelf>(text) }
+
 pub fn Shelf.keep(edit self, box: Carton) -> Keeping {
   claim (result is :already_kept) == old @boxes.has(box)
   claim (result is :full) == (old @boxes.size == 20 and not old @boxes.has(box))

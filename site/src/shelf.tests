@@ -1,3 +1,4 @@
+import random
 import ./units { Inches }
 
 test "the same sides in any order are one box" {
@@ -15,4 +16,43 @@ test "a 21st box is refused until one has been removed" {
   expect shelf.keep(Carton(20, 1, 1)) is :already_kept
   shelf.remove(Carton(7, 1, 1))
   expect shelf.keep(Carton(21, 1, 1)) is :added
+}
+
+// Some of these leave the JSON well formed, and some don't.
+const scraps: List<Text> = [
+  "",
+  "0",
+  "-",
+  "9999",
+  "x",
+  "null",
+  `"`,
+  ",",
+  ":",
+  "\{",
+  "}",
+  "[",
+  "]",
+  "é",
+]
+
+test "whatever happens to one saved box, the others are read" (
+  boxes: List<Carton>,
+  seed: Int,
+  scrap: Text,
+) {
+  var shelf = Shelf(), rng = random.new(seed)
+  for box in boxes + [Carton(5, 4, 3), Carton(22.2, 14, 8)] { _ = shelf.keep(box) }
+  expect Shelf.read(json.encode(shelf)) == shelf
+
+  victim = shelf.boxes[rng.below(shelf.boxes.size)]
+  (whole, others) = (json.encode(victim), shelf.boxes.filter(box => box != victim))
+  from = rng.between(0, whole.size)
+  for to in from..=whole.size {
+    for inserted in scraps + [scrap] {
+      damaged = json.encode(shelf).replace(whole, "{whole[..from]}{inserted}{whole[to..]}")
+      found = Shelf.read(damaged)?.boxes else []
+      expect others.all(box => found.has(box)) and found.size <= shelf.boxes.size
+    }
+  }
 }
