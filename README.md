@@ -34,7 +34,8 @@ The brief left these open:
 - **The snug box** is the goods with twice the padding added to each side. A box holds the goods when the snug box fits inside it, turned any way that's square to the walls. An exact fit holds. A box that doesn't hold them is still priced, with a warning, and gets no trims.
 - **Trims** are offered only if they leave a box that holds the goods. The page says when the goods rule out every helpful trim, and advises shrinking several sides only when the snug box would do better.
 - **Use this box** is offered for the snug box when someone takes it, and it's cheaper or today's box is refused or too small. A side over 999 in counts as refused. Using a box, snug or kept, writes its sides longest first and changes nothing else. It counts as one of a run of trims, all of which "Undo trims" takes back.
-- **Keep this box** adds the form's three sides to **My boxes**, even if the rest of the form is unfinished. The same sides in any order are one box, and a 21st is refused. The list is kept in the browser, apart from the rates, and isn't in the address. A damaged list is set aside with a warning.
+- **Keep this box** adds the form's three sides to **My boxes**, even if the rest of the form is unfinished. The same sides in any order are one box, and a 21st is refused. The list is kept in the browser, apart from the rates, and isn't in the address.
+- **A damaged saved box is left out, and the others are listed,** each once, and the first 20 if there are more. The page warns of any that's left out, even a repeat, until a box is kept or removed. Keeping one that's already listed counts, but a refused 21st doesn't. A list in which no box can be read is set aside, with a warning of its own.
 - **My boxes** run cheapest first, and ties go to the smaller volume, the shorter longest side and then the shorter middle side. With goods given, the first usable one is marked best. Then come those that are "Too small", and last any others that are "Refused", each in that same order of size.
 - **The address** carries the goods and the padding. A link that has neither opens with no goods, and one that has goods but has lost its padding asks for it.
 
@@ -85,7 +86,8 @@ The rest are about the bill, and leave out each carrier's own trim.
 - **None of your boxes that holds the goods beats the one marked best.** One is marked just when there are goods, and some carrier takes one of your boxes that holds them (ranking.stet).
 - **Using a box gets the price that was shown for it,** and changes only the box's three fields (entry.stet, snug.stet, ranking.stet).
 - **The list has at most 20 boxes, and none twice.** A new box is refused just when there are 20 (shelf.stet).
-- **Keeping or removing a box, or changing a rate card, leaves the others alone** (shelf.stet, rates.stet). What's saved can still be lost: one damaged box or card sets the rest of its kind aside, and two tabs that save at the same instant can lose a change.
+- **Keeping or removing a box, or changing a rate card, leaves the others alone** (shelf.stet, rates.stet). What's saved can still be lost: one damaged card sets the other cards aside, and two tabs that save at the same instant can lose a change.
+- **Of the boxes that are found in a damaged list, one is left out only if 20 others come before it,** and no box is made up (shelf.stet). Finding them in the saved text is only tested.
 - **Laying a card out for the editor loses nothing** (card_form.stet).
 
 ## What's only tested
@@ -98,6 +100,7 @@ The rest are about the bill, and leave out each carrier's own trim.
 - That the table reaches 3 inches past the smallest trim. At each step, the whole list of trims is compared with a search that tries every cut, on extreme boxes at the standard rates and on ordinary boxes at standard and edited ones, with and without goods.
 - The figures on the three standard cards, and that each step of rounding or cutting has the size that its label says.
 - Editing and saving rates, also in two tabs at once, and asking before an edit is dropped.
+- That damage to one saved box leaves the others readable, which is tried by overwriting stretches of its text.
 - Saving the boxes, also from two tabs, with a damaged list and with full storage, and the order of size among those with no price. Each change is made to the newest saved list, though a browser has no lock to order two saves that are milliseconds apart.
 - Keeping the step, also in two tabs and with damaged or full storage, and that it leaves the form, the address and "Undo trims" alone.
 - That the page only ever prices a parcel that has been in the form, which is tried on drawn links, edits and reloads.

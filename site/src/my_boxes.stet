@@ -75,6 +75,8 @@ pub view MyBoxes(parcel: Parcel) {
     </header>
     if @saved.is_unreadable {
       <p class="alert warning">"Your saved list of boxes couldn't be read."</p>
+    } else if @saved.value.has_gaps {
+      <p class="alert warning">"Some of your saved boxes couldn't be read."</p>
     }
     if not @boxes.is_empty() { <Ranking parcel={parcel}/> }
   </section>

@@ -145,7 +145,6 @@ test "a damaged list is set aside with a warning, and leaves the saved rates alo
   damage = each(
     "damaged",
     one_box.replace("1", "0"),
-    "{one_box},{one_box}",
     `{"length":1,"width":2,"height":3}`,
   )
   tab.store(:local, "boxes", `{"boxes":[` + damage + "]}")
@@ -184,6 +183,43 @@ test "one damaged box is left out with a warning, until a box is kept or removed
   expect sizes(tab) == listed and tab.count(css(".alert")) == 0
   tab.reload()
   expect sizes(tab) == listed and tab.count(css(".alert")) == 0
+}
+
+fn store_lengths(tab: BrowserTab, lengths: [Text], is_heard: Bool = true) {
+  stock = lengths.map(length => `{"length":` + length + `,"width":4,"height":3}`)
+  tab.store(:local, "boxes", `{"boxes":[` + stock.join(",") + "]}", is_heard: is_heard)
+}
+
+test "a repeat or a broken box is left out, and keeping any box ends the warning" {
+  set_time_limit(120s)
+  tab = open_tab("/")
+  for length in 5..=7 { keep(tab, length, 4, 3) }
+  store_lengths(tab, ["5", "6", each("5", "x")])
+  expect sizes(tab) == [size_of(5), size_of(6)] and tab.texts(css(".alert")) == [some_unread]
+
+  // One of these is listed already, and the other puts back just what was there before.
+  length = each(6, 7)
+  keep(tab, length, 4, 3)
+  expect tab.count(css(".alert")) == 0
+  tab.reload()
+  expect sizes(tab) == List.filled_by(length - 4, i => size_of(i + 5))
+  expect tab.count(css(".alert")) == 0
+}
+
+test "of more than 20 saved boxes, the first 20 that can be read are listed" {
+  tab = open_tab("/")
+  store_lengths(tab, ["0", "26"] + List.filled_by(22, i => "{26 - i}"))
+  expect sizes(tab) == List.filled_by(20, i => size_of(i + 7))
+  expect tab.texts(css(".alert")) == [some_unread]
+}
+
+test "a tab that hasn't yet heard of the damage keeps the other boxes too" {
+  tab = open_tab("/")
+  keep(tab, 5, 4, 3)
+  type_parcel(tab, "8", "4", "3", "2")
+  store_lengths(tab, ["5", "0", "7"], is_heard: false)
+  tab.click("Keep this box")
+  expect sizes(tab) == [size_of(5), size_of(7), size_of(8)] and tab.count(css(".alert")) == 0
 }
 
 test "a box that couldn't be saved isn't said to have been added, and can be tried again" {

@@ -56,3 +56,20 @@ test "whatever happens to one saved box, the others are read" (
     }
   }
 }
+
+test "a list is set aside only if no box in it can be read" {
+  expect Shelf.read(`{"boxes": []}`) == Shelf()
+  expect Shelf.read(each("", "x", "null", "[]", `{"boxes":5}`, `{"boxes":[{"length":5}]}`)) is none
+
+  cut_short = `{"boxes": [{"height": 3, "length": 5, "width": 4}, {"length": 6, "wid`
+  expect Shelf.read(cut_short)?.boxes == [Carton(5, 4, 3)]
+}
+
+test "a list is saved as it always was, once a change has ended its gaps" {
+  box = `{"length":5.00,"width":4.00,"height":3.00}`
+  var shelf = Shelf.read(`{"boxes":[0,` + box + "]}") else panic("one box can be read")
+  expect shelf.has_gaps and shelf.keep(Carton(5, 4, 3)) is :already_kept
+  expect json.encode(shelf) == `{"boxes":[` + box + "]}"
+  shelf.remove(Carton(5, 4, 3))
+  expect json.encode(shelf) == `{"boxes":[]}`
+}
