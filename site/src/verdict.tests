@@ -70,6 +70,23 @@ test "a parcel isn't told to split into parts that are still too heavy" {
     == ["It's too heavy for every carrier. Try splitting it into 3 parcels."]
 }
 
+test "the advice to split says when a part would still be refused in this box" {
+  (in_two, in_three) = ("Try splitting it in two.", "Try splitting it into 3 parcels.")
+  too_big = "No carrier would take a part in a box this big."
+  for (parcel, advice) in [
+    ("a=120&b=10&c=10&lb=200", "{in_two} {too_big}"),
+    ("a=108.01&b=10&c=10&lb=200", "{in_two} {too_big}"),
+    ("a=108&b=10&c=10&lb=200", Text(in_two)),
+    ("a=40&b=40&c=40&lb=400", "{in_three} {too_big}"),
+    ("a=20&b=20&c=20&lb=400", Text(in_three)),
+  ] {
+    tab = open_tab("/?{parcel}&zone=midway")
+    expect tab.texts(css(".no-trim p")) == ["It's too heavy for every carrier. {advice}"]
+  }
+
+  expect open_tab("/?a=108&b=10&c=10&lb=100&zone=midway").texts(css(".bill")) == ["$115.30"]
+}
+
 test "a parcel that pays a fee for its size isn't told that it only pays for weight" {
   // Two sides are over Magpie's 22 inches, so no one trim escapes the $4.50.
   tab = open_tab("/?a=23&b=23&c=0.5&lb=2&zone=remote")
