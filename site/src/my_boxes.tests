@@ -142,11 +142,7 @@ test "a damaged list is set aside with a warning, and leaves the saved rates alo
   tab.click("Save rates")
   saved_rates = tab.stored(:local, "rates")
 
-  damage = each(
-    "damaged",
-    one_box.replace("1", "0"),
-    `{"length":1,"width":2,"height":3}`,
-  )
+  damage = each("damaged", one_box.replace("1", "0"), `{"length":1,"width":2,"height":3}`)
   tab.store(:local, "boxes", `{"boxes":[` + damage + "]}")
   tab.reload()
   expect tab.texts(css(".bill, .alert")) == ["$18.56", "Your saved list of boxes couldn't be read."]

@@ -8,9 +8,10 @@ import ./rates { Rates, is_lower }
 import ./rounding { steps_up }
 import ./shrinking { smaller_never_raises_the_bill }
 import ./trimming { goods_rule_out_trims, smallest_trim, step_rules_out_trims }
+import ./units { Weight }
 
 pub type NoTrim =
-  | too_heavy(parts: Int)
+  | too_heavy(parts: Int, is_too_big: Bool)
   | too_small
   | needs_finer_step(for_goods: Bool)
   | no_room(can_shrink: Bool)
@@ -26,8 +27,9 @@ const no_room_text = "Every trim that would help leaves too little room for your
 
 pub fn NoTrim.text(self) -> Text {
   match self {
-    :too_heavy(2) => "It's too heavy for every carrier. Try splitting it in two."
-    :too_heavy(parts) => "It's too heavy for every carrier. Try splitting it into {parts} parcels."
+    :too_heavy(2, _) => "It's too heavy for every carrier. Try splitting it in two."
+    :too_heavy(parts, _) =>
+      "It's too heavy for every carrier. Try splitting it into {parts} parcels."
     :too_small => "The box is already too small, so there's nothing to trim."
     :needs_finer_step(false) => "No cut in these steps helps, but a finer one would."
     :needs_finer_step(true) => "{no_room_text} A finer step would allow one."
@@ -52,10 +54,15 @@ fn least_box(parcel: Parcel) -> Carton? { (parcel.goods else return smallest_box
 // shrinking has to be on more than one side.
 pub fn why_none(rates: Rates, parcel: Parcel, step: CutStep) -> NoTrim {
   // The parts are light enough for some carrier, and fewer wouldn't be.
-  claim if result is :too_heavy(parts) {
+  claim if result is :too_heavy(parts, _) {
     parts > 1
       and is_light_enough(rates, parcel, parts)
       and not is_light_enough(rates, parcel, parts - 1)
+  }
+
+  // The seller is warned just when no split into that many parts would get them sent in this box.
+  claim if result is :too_heavy(parts, is_too_big) {
+    is_too_big == not can_send_in_parts(rates, parcel, parts)
   }
 
   // A seller is told to shrink the box only if that can work, and otherwise no box that holds the
@@ -72,16 +79,16 @@ pub fn why_none(rates: Rates, parcel: Parcel, step: CutStep) -> NoTrim {
   }
 
   // The reasons that don't speak of the goods would hold without them.
-  claim if result is :too_heavy(_) | :never_fits | :paying_for_weight | :at_lowest_price {
+  claim if result is :too_heavy(_, _) | :never_fits | :paying_for_weight | :at_lowest_price {
     every box: Carton { not does_better(box, rates, parcel) }
   }
 
   // The goods are blamed just when they're the cause.
-  claim if result is not :too_heavy(_) {
+  claim if result is not :too_heavy(_, _) {
     (result is :too_small) == not has_room(parcel.box, parcel)
   }
 
-  claim if result is not :too_heavy(_) | :too_small {
+  claim if result is not :too_heavy(_, _) | :too_small {
     (result is :no_room(_) | :needs_finer_step(true))
       == goods_rule_out_trims(rates.cards(), parcel, step)
   }
@@ -92,12 +99,15 @@ pub fn why_none(rates: Rates, parcel: Parcel, step: CutStep) -> NoTrim {
   // Only a parcel that's refused is spoken of as one. The reasons about room and the step suit
   // either kind.
   claim if result is not :too_small | :no_room(_) | :needs_finer_step(_) {
-    (result is :too_heavy(_) | :fits_if_smaller | :goods_never_fit | :never_fits)
+    (result is :too_heavy(_, _) | :fits_if_smaller | :goods_never_fit | :never_fits)
       == (rates.bill(parcel) is none)
   }
 
   most = rates.cards().map(card => card.max_weight).max() else panic("there are three cards")
-  if parcel.weight > most { return :too_heavy(steps_up(parcel.weight.units, most.units)) }
+  if parcel.weight > most {
+    return :too_heavy(steps_up(parcel.weight.units, most.units), false)
+  }
+
   if not parcel.holds_goods() { return :too_small }
 
   least = Parcel { ..parcel, box: least_box(parcel) else panic("goods that fit have a snug box") }
@@ -147,6 +157,14 @@ pub fn why_none(rates: Rates, parcel: Parcel, step: CutStep) -> NoTrim {
 spec fn is_light_enough(rates: Rates, parcel: Parcel, parts: Int) -> Bool {
   any carrier: Carrier {
     parcel.weight.units <= parts * rates.card(carrier).max_weight.units
+  }
+}
+
+// However the weight is shared out, the heaviest part has at least an even share.
+spec fn can_send_in_parts(rates: Rates, parcel: Parcel, parts: Int) -> Bool {
+  any heaviest: Weight {
+    parcel.weight.units <= parts * heaviest.units
+      and rates.bill(Parcel { ..parcel, weight: heaviest }) is not none
   }
 }
 

@@ -9,8 +9,8 @@ test "there's a reason when no trim helps" {
   expect why_none(Rates {}, sized(3, 3, 3, weight: 0.1), :hundredth).text().contains("No cut")
 }
 
-expect why_none(Rates {}, sized(9, 9, 9, weight: 300), :hundredth) == :too_heavy(2)
-expect why_none(Rates {}, sized(9, 9, 9, weight: 300.01), :hundredth) == :too_heavy(3)
+expect why_none(Rates {}, sized(9, 9, 9, weight: 300), :hundredth) == :too_heavy(2, false)
+expect why_none(Rates {}, sized(9, 9, 9, weight: 300.01), :hundredth) == :too_heavy(3, false)
 
 test "the goods are given as the reason only where they are one" {
   cases: List<(Parcel, NoTrim)> = [
@@ -19,7 +19,7 @@ test "the goods are given as the reason only where they are one" {
     (holding(sized(200, 200, 9), 20, 20, 9), :fits_if_smaller),
     (holding(sized(200, 200, 9), 109, 20, 9), :goods_never_fit),
     (holding(sized(9, 9, 9, weight: 30), 9, 9, 9), :paying_for_weight),
-    (holding(sized(9, 9, 9, weight: 151), 10, 9, 9), :too_heavy(2)),
+    (holding(sized(9, 9, 9, weight: 151), 10, 9, 9), :too_heavy(2, false)),
     (holding(sized(999, 999, 999), 999, 999, 999, padding: 12), :too_small),
   ]
 
