@@ -26,6 +26,7 @@ The brief left these open:
 - Half a cent rounds up. A carrier that rounds only its total shows its lines to the nearest cent, and lists the difference as "Rounding". Its fuel is a share of the exact charges, so it can be a cent from that share of the lines shown.
 - "The bill" is the lowest of the three prices, so a trim may lower it by changing carriers. Each carrier's own smallest trim is shown too. If nobody takes a parcel, the trim is the smallest that makes it fit.
 - Of two equal cuts, the one that saves more is offered, and if they save the same, the one to the longer side. Carriers that tie are all named cheapest, though a trim names only the first.
+- A parcel that's too heavy for everyone is told how many parts to split it into. It's also told if this box would be refused at one part's weight, which is an even share rounded up to the hundredth.
 - Sides and weights run from 0.01 to 999, in hundredths.
 
 ## Fitting the box to the goods
@@ -77,7 +78,7 @@ The rest are about the bill, and leave out each carrier's own trim.
 - **The table has every cut that beats all the smaller ones,** as far as it reaches, among those that your step and your goods allow. Each row is deeper and cheaper than the one before. The search always ends, and never crashes (trimming.stet, offers.stet).
 - **The chart's line shows only bills that you can get.** At each whole number of your steps it has either nothing, or the bill for the best cut of that depth that leaves room for your goods. Where it falls to a dot, that's the dot's bill (chart_line.stet).
 - **When no trim helps, you're told to shrink the box just when that would work.** A finer step is advised if a cut in hundredths would help. Otherwise, shrinking several sides is advised if a smaller box that holds the goods would do better. A box that's already too small gets neither (no_trim.stet).
-- **A parcel that's too heavy is told the fewest parts that are light enough** for some carrier. The parts may still be refused for their size (no_trim.stet).
+- **A parcel that's too heavy is told the fewest parts that are light enough** for some carrier. It's warned that the box is too big just when no way of sharing the weight among that many parts gets them all taken in this box (no_trim.stet).
 
 ### Boxes and rate cards
 

@@ -27,9 +27,11 @@ const no_room_text = "Every trim that would help leaves too little room for your
 
 pub fn NoTrim.text(self) -> Text {
   match self {
-    :too_heavy(2, _) => "It's too heavy for every carrier. Try splitting it in two."
-    :too_heavy(parts, _) =>
-      "It's too heavy for every carrier. Try splitting it into {parts} parcels."
+    :too_heavy(parts, is_too_big) => {
+      split = if parts == 2 { "in two" } else { "into {parts} parcels" }
+      warning = if is_too_big { " No carrier would take a part in a box this big." } else { "" }
+      "It's too heavy for every carrier. Try splitting it {split}.{warning}"
+    }
     :too_small => "The box is already too small, so there's nothing to trim."
     :needs_finer_step(false) => "No cut in these steps helps, but a finer one would."
     :needs_finer_step(true) => "{no_room_text} A finer step would allow one."
@@ -105,7 +107,8 @@ pub fn why_none(rates: Rates, parcel: Parcel, step: CutStep) -> NoTrim {
 
   most = rates.cards().map(card => card.max_weight).max() else panic("there are three cards")
   if parcel.weight > most {
-    return :too_heavy(steps_up(parcel.weight.units, most.units), false)
+    parts = steps_up(parcel.weight.units, most.units)
+    return :too_heavy(parts, is_part_refused(rates, parcel, parts))
   }
 
   if not parcel.holds_goods() { return :too_small }
@@ -152,6 +155,23 @@ pub fn why_none(rates: Rates, parcel: Parcel, step: CutStep) -> NoTrim {
   } else {
     :at_lowest_price
   }
+}
+
+// A part goes in the same box, with an even share of the weight that's rounded up to the hundredth.
+fn is_part_refused(rates: Rates, parcel: Parcel, parts: Int) -> Bool {
+  require parts > 0
+  claim result == not can_send_in_parts(rates, parcel, parts)
+
+  part = Parcel { ..parcel, weight: Weight.units(steps_up(parcel.weight.units, parts)) }
+  prove every heaviest: Weight {
+    if heaviest >= part.weight {
+      not is_lower(rates.bill(Parcel { ..parcel, weight: heaviest }), rates.bill(part))
+    }
+  } by {
+    smaller_never_raises_the_bill(rates.cards(), part, Parcel { ..parcel, weight: heaviest })
+  }
+
+  rates.bill(part) is none
 }
 
 spec fn is_light_enough(rates: Rates, parcel: Parcel, parts: Int) -> Bool {

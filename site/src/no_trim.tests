@@ -1,4 +1,5 @@
-import ./helpers { holding, lamp, magpie, sized }
+import ./helpers { holding, jackrabbit, lamp, magpie, sized, tortoise }
+import ./rate_card { RateCard }
 
 test "there's a reason when no trim helps" {
   expect why_none(Rates {}, sized(9, 9, 9, weight: 151), :hundredth).text().contains("too heavy")
@@ -11,6 +12,16 @@ test "there's a reason when no trim helps" {
 
 expect why_none(Rates {}, sized(9, 9, 9, weight: 300), :hundredth) == :too_heavy(2, false)
 expect why_none(Rates {}, sized(9, 9, 9, weight: 300.01), :hundredth) == :too_heavy(3, false)
+
+test "a part's weight is rounded up to the hundredth" {
+  // Only Jackrabbit takes this length, and only Tortoise a part of over 100 pounds.
+  var rates = Rates {}, card = tortoise
+  card.length.limit = 50
+  rates.set_card(:tortoise, card)
+  rates.set_card(:jackrabbit, RateCard { ..jackrabbit, max_weight: 100 })
+  expect why_none(rates, sized(60, 9, 9, weight: 200), :hundredth) == :too_heavy(2, false)
+  expect why_none(rates, sized(60, 9, 9, weight: 200.01), :hundredth) == :too_heavy(2, true)
+}
 
 test "the goods are given as the reason only where they are one" {
   cases: List<(Parcel, NoTrim)> = [
