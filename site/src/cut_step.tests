@@ -215,6 +215,23 @@ test "a step that can't be read is a hundredth, until another is chosen" {
   expect rows(tab)[0] == at_a_half
 }
 
+test "a step can be chosen again after its saved choice is damaged" {
+  (label, headline) = each(
+    ("1 in", "Take 1 in off the 22.2 in side and save $3.95."),
+    ("½ in", "Take 0.5 in off the 22.2 in side and save $3.73."),
+    ("¼ in", "Take 0.25 in off the 22.2 in side and save $3.73."),
+  )
+
+  tab = open_tab("/")
+  tab.type(choice, label)
+  tab.store(:local, "step", "x")
+  expect tab.value(choice) == "hundredth"
+  tab.type(choice, label)
+  expect tab.texts(css(".headline")) == [headline]
+  tab.reload()
+  expect tab.texts(css(".headline")) == [headline]
+}
+
 test "a step that can't be saved is still used" {
   tab = open_tab("/")
   if each(false, true) { tab.store(:local, "step", "damaged") }
