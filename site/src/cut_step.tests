@@ -232,6 +232,29 @@ test "a step can be chosen again after its saved choice is damaged" {
   expect tab.texts(css(".headline")) == [headline]
 }
 
+test "whatever another tab has left in storage, the next choice is used, and kept if there's room" {
+  set_time_limit(120s)
+  left = each("x", "", `"eighth_inch"`, `"hundredth"`, `"inch"`)
+  is_full = each(false, true)
+
+  // This parcel has no trims, so it's quick to draw.
+  tab = open_tab("/?a=10&b=8&c=8&lb=35&zone=midway")
+  for before in CutStep.all {
+    for chosen in CutStep.all {
+      tab.type(choice, before.label)
+      tab.store(:local, "step", left)
+
+      // A select has no event for the choice that it already shows.
+      if tab.value(choice) == chosen.name { continue }
+      tab.set_storage_full(is_full)
+      tab.type(choice, chosen.label)
+      expect tab.value(choice) == chosen.name
+      expect is_full or tab.stored(:local, "step") == json.encode(chosen)
+      tab.set_storage_full(false)
+    }
+  }
+}
+
 test "a step that can't be saved is still used" {
   tab = open_tab("/")
   if each(false, true) { tab.store(:local, "step", "damaged") }
