@@ -46,7 +46,7 @@ The brief left these open:
 - **Each cut is rounded up** to a whole number of steps, whatever that leaves of the side. It goes on the side where it saves most, or the longer of two that save the same, and its price, saving, carrier and reason are those of the rounded cut. That goes for the smallest trim, each carrier's own, the deeper ones with their chart, and the picture. Trims that round to the same cut are listed once, and the deeper ones reach 3 in past the first that's offered.
 - **A rounded cut still has to leave a box that holds the goods.** If it would crush them, or take a whole side, the trim is the smallest whole number of steps that does help, on any side. If there's none but a finer cut would help, the page says so, and doesn't advise shrinking several sides.
 - **The chart's line** runs on from each dot only as far as that dot's own side can be cut and still leave a box, one that holds any goods. That may be between two steps. There it breaks off, and it starts again at the next dot, if any.
-- **The choice is kept in the browser,** for all of its tabs, and isn't in the address. If what's kept can't be read, it's 0.01 in, with no warning. A choice that can't be saved is still used until a reload. Picking an example leaves it alone. Changing it leaves the form and "Undo trims" alone, and goes back to the first page of deeper trims.
+- **The choice is kept in the browser,** for all of its tabs, and isn't in the address. If what's kept can't be read, it's 0.01 in, with no warning, until any step is chosen. A choice that can't be saved is still used until a reload. Picking an example leaves it alone. Changing it leaves the form and "Undo trims" alone, and goes back to the first page of deeper trims.
 - **The step never changes what a box costs,** so the snug box and My boxes are the same at every step.
 
 ## What's proved

@@ -1,4 +1,5 @@
 // The page's state: what's been typed, the rate cards that it's priced by, and how finely it's cut.
+import json
 import router
 import storage
 import ./carriers { Carrier }
@@ -25,15 +26,12 @@ live saved = storage.slot("rates", Rates {})
 pub live rates = @saved.value
 pub live are_rates_unreadable = @saved.is_unreadable
 
-live saved_step = storage.slot("step", CutStep.hundredth)
+live saved_step = storage.slot("step", CutStep.hundredth, from_text: read_step)
+pub live step = @saved_step.value
 
-// The slot alone would keep its last value, if the damage came while the page was open. A choice
-// that couldn't be saved over the damage still counts.
-pub live step = if @saved_step.is_unreadable and not @saved_step.has_failed {
-  CutStep.hundredth
-} else {
-  @saved_step.value
-}
+// Damage is read as a hundredth. A slot that can't read its text holds on to its last value, and
+// then won't save that value again.
+fn read_step(text: Str) -> CutStep? { json.try_decode<CutStep>(text) else CutStep.hundredth }
 
 pub live offers = if @parcel is some(parcel) {
   find_offers(@rates, parcel, @step)
