@@ -11,6 +11,20 @@ It's written in Stet, whose pages are experimental, and has been tried only in C
     stet test           # runs the tests, a few of which need Chromium
     stet release        # writes the site to site/dist
 
+## Open questions
+
+- **Should an example bring its own zone?** It keeps the one in the form, if there is one. So "Desk lamp" costs $22.07 from a link with no zone, but $26.87 once zone 4 has been chosen.
+- **Should saving again, with nothing changed, mend damaged rates or a list of boxes that can't be read at all?** A page that was open at the time still shows what it last read, with a warning, and saves it only at the next real change.
+
+## What must always hold
+
+- The order in which the sides are typed never changes a price.
+- A carrier whose limits are exceeded is never named cheapest.
+- Each quote equals its listed charges to the cent.
+- At each whole number of your steps, the chart shows either nothing or a bill that a cut of that depth really gets, with room for your goods.
+- The page never shows prices for a parcel that hasn't been in your form.
+- A damaged saved box never costs you another box.
+
 ## How a price is worked out
 
 | In this order | Magpie Post | Jackrabbit Express | Tortoise Freight |
