@@ -56,9 +56,6 @@ pub proof fn the_line_shows_only_real_bills(
 
   // The table has every cut that does better, and none of them is this shallow.
   prove cut <= first.cut + look_ahead and not is_lower(bill, tread.price)
-  prove every offer in offers {
-    if offer.trim.cut <= cut { offer.trim.price >= tread.price }
-  }
 
   only_listed_cuts_do_better(rates, parcel, step, cut, tread.price)
 
