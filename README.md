@@ -102,7 +102,7 @@ The rest are about the bill, and leave out each carrier's own trim.
 - **Using a box gets the price that was shown for it,** and changes only the box's three fields (entry.stet, snug.stet, ranking.stet).
 - **The list has at most 20 boxes, and none twice.** A new box is refused just when there are 20 (shelf.stet).
 - **Keeping or removing a box, or changing a rate card, leaves the others alone** (shelf.stet, rates.stet). What's saved can still be lost: one damaged card sets the other cards aside, and two tabs that save at the same instant can lose a change.
-- **Of the boxes that are found in a damaged list, one is left out only if 20 others come before it,** and no box is made up (shelf.stet). Finding them in the saved text is only tested.
+- **A box that's found in a damaged list is left out only if 20 others come before it,** and every box that's listed was found there (shelf.stet). Finding them in the saved text is only tested.
 - **Laying a card out for the editor loses nothing** (card_form.stet).
 
 ## What's only tested
