@@ -1,31 +1,50 @@
 # What This Parcel Costs
 
-A shipping calculator that shows why a box costs what it does, and how little it has to shrink to cost less. It runs in the browser, with no server. The three carriers and their rates are invented.
+This page shows an online seller why a box costs what it does to ship, and how little it has to shrink to cost less. It compares three invented carriers, whose rates you can edit. It runs in the browser, with no server.
 
-Type a box's sides in inches, its weight in pounds and a zone, or pick an example. The page names the cheapest carrier, draws the box against each limit and itemizes each price. **Try this trim** makes the smallest cut that lowers the bill, and a chart shows what deeper cuts would save. **Cut in steps of** rounds the cuts up to what your knife can make. Say **What's inside**, and it offers only trims and boxes that hold your goods. **Keep this box** adds a size to **My boxes**, where the ones that you stock are compared. **Edit rates** changes a carrier's card, which is kept in your browser. Escape, or leaving the page, asks before unsaved changes are dropped, though a phone may reload without asking. The page's address holds the parcel but not the rates, so someone who opens your link sees it at their own. If a link has lost a part, the page asks for that part. It shows no price, trim or pictured box until the form has been complete once, and after that your last complete parcel stays, faded, while a field is retyped.
+## Run it, and try a trim
 
-It's written in Stet, whose pages are experimental, and has been tried only in Chromium.
+The page is written in Stet, whose pages are experimental, and has been tried only in Chromium.
 
     stet run --watch    # serves the page, and needs Node 22.15 or later
-    stet prove          # proves the claims
     stet test           # runs the tests, a few of which need Chromium
+    stet prove          # proves the claims
     stet release        # writes the site to site/dist
 
-## Open questions
+1. Run the first command, and open the address that it prints.
+2. Type 20, 16 and 10.5 as the box's sides, and 5 as its weight. Leave the destination at zone 3.
+3. The cheapest price is **$26.71** with Jackrabbit Express, which bills this 5 lb box as 26 lb. The page says "Take 0.5 in off the 10.5 in side and save $4.46."
+4. Press **Try this trim**. Side C becomes 10, and the price falls to **$22.25** with Magpie Post. **Undo trims** takes you back.
 
-- **Should an example bring its own zone?** It keeps the one in the form, if there is one. So "Desk lamp" costs $22.07 from a link with no zone, but $26.87 once zone 4 has been chosen.
-- **Should saving again, with nothing changed, mend damaged rates or a list of boxes that can't be read at all?** A page that was open at the time still shows what it last read, with a warning, and saves it only at the next real change.
+Fill in **What's inside** to get only trims that leave room for your goods. Press **Keep this box** for each size that you stock, to compare them in **My boxes**.
 
-## What must always hold
+## The rules
 
-- The order in which the sides are typed never changes a price.
+"The bill" is the lowest of the three carriers' prices. A "trim" is a cut to one side that lowers the bill, or that gets a refused parcel taken.
+
+### What must always hold
+
+- The order in which you type the sides, of the box or the goods, never changes a price.
 - A carrier whose limits are exceeded is never named cheapest.
-- Each quote equals its listed charges to the cent.
+- Each quote equals its listed charges to the cent, with rounding done in that carrier's stated order.
+- No trim or box that's offered is too small for your padded goods.
+- Every cut that's offered is a whole number of your steps. No smaller such cut that holds your goods would lower the bill.
+- Your choice of step never changes what a box costs.
+- No box that holds your goods beats the snug box, and none of your boxes that holds them beats the one marked best.
+- Trying a trim or using a box gives the price that was shown for it.
 - At each whole number of your steps, the chart shows either nothing or a bill that a cut of that depth really gets, with room for your goods.
 - The page never shows prices for a parcel that hasn't been in your form.
 - A damaged saved box never costs you another box.
 
-## How a price is worked out
+### The form and its address
+
+- Sides and weights run from 0.01 to 999, with up to two decimals. Fractions such as "1 1/2" and eighths such as "8.125" are refused.
+- The goods are optional. Their padding is on each face, wall included, and runs from 0 to 12 in. It isn't read while the goods' three sides are blank.
+- There are no prices, trims or pictured box until the form has been complete once. After that, the last complete parcel stays, faded, while you retype a field.
+- An example blanks the goods, sets the padding to 1 and keeps the zone that's in the form. So "Desk lamp" costs $26.87 once you've chosen zone 4. If the form has no zone, it gets zone 3.
+- The address holds the form and nothing else, so someone who opens your link sees it at their own rates. The page asks for any part that a link has lost. A link with neither goods nor padding opens with no goods.
+
+### Prices
 
 | In this order | Magpie Post | Jackrabbit Express | Tortoise Freight |
 |-|-|-|-|
@@ -34,34 +53,34 @@ It's written in Stet, whose pages are experimental, and has been tried only in C
 | Round up that or the actual weight, whichever is greater | to ¼ lb | to 1 lb | to ½ lb |
 | Add the base, the weight charge and the fees, and then fuel on them all, rounding | each charge to the nearest cent | each charge up to the cent | only the total, up to 5 cents |
 
-The brief left these open:
-
 - Size fees and limits go by the carrier's rounded sides, and the weight limit by the actual weight. A size that's exactly on a line isn't over it.
-- Half a cent rounds up. A carrier that rounds only its total shows its lines to the nearest cent, and lists the difference as "Rounding". Its fuel is a share of the exact charges, so it can be a cent from that share of the lines shown.
-- "The bill" is the lowest of the three prices, so a trim may lower it by changing carriers. Each carrier's own smallest trim is shown too. If nobody takes a parcel, the trim is the smallest that makes it fit.
-- Of two equal cuts, the one that saves more is offered, and if they save the same, the one to the longer side. Carriers that tie are all named cheapest, though a trim names only the first.
-- A parcel that's too heavy for everyone is told how many parts to split it into. It's also told if this box would be refused at one part's weight, which is an even share rounded up to the hundredth.
-- Sides and weights run from 0.01 to 999, in hundredths.
+- Half a cent rounds up. A carrier that rounds only its total shows its lines to the nearest cent, and lists the difference as "Rounding". Its fuel is a share of the exact charges, and not of those lines.
+- Carriers that tie are all named cheapest, though a trim names only the first.
+- **Edit rates** changes a carrier's card. Escape, or leaving the page, asks before unsaved changes are dropped, though a phone may reload without asking. In an English browser the editor refuses a decimal comma, which the parcel's form accepts.
 
-## Fitting the box to the goods
+### Trims
 
-- **What's inside** is optional: three sides in any order, and the padding on each face, wall included, from 0 to 12 in. While all three sides are blank the padding isn't read, and a trim has no least thickness. Picking an example blanks the sides, and puts the padding back to 1.
-- **The snug box** is the goods with twice the padding added to each side. A box holds the goods when the snug box fits inside it, turned any way that's square to the walls. An exact fit holds. A box that doesn't hold them is still priced, with a warning, and gets no trims.
-- **Trims** are offered only if they leave a box that holds the goods. The page says when the goods rule out every helpful trim, and advises shrinking several sides only when the snug box would do better.
-- **Use this box** is offered for the snug box when someone takes it, and it's cheaper or today's box is refused or too small. A side over 999 in counts as refused. Using a box, snug or kept, writes its sides longest first and changes nothing else. It counts as one of a run of trims, all of which "Undo trims" takes back.
-- **Keep this box** adds the form's three sides to **My boxes**, even if the rest of the form is unfinished. The same sides in any order are one box, and a 21st is refused. The list is kept in the browser, apart from the rates, and isn't in the address.
-- **A damaged saved box is left out, and the others are listed,** each once, and the first 20 if there are more. The page warns of any that's left out, even a repeat, until a box is kept or removed. Keeping one that's already listed counts, but a refused 21st doesn't. A list in which no box can be read is set aside, with a warning of its own.
-- **My boxes** run cheapest first, and ties go to the smaller volume, the shorter longest side and then the shorter middle side. With goods given, the first usable one is marked best. Then come those that are "Too small", and last any others that are "Refused", each in that same order of size.
-- **The address** carries the goods and the padding. A link that has neither opens with no goods, and one that has goods but has lost its padding asks for it.
+- Every cut is rounded up to the step in **Cut in steps of**, which is 0.01 in to begin with, or ¼, ½ or 1 in. Of the sides that can spare it, the cut goes on the one where it saves most, or the longer of two that save the same.
+- A trim may lower the bill by changing carriers, so each carrier's own smallest trim is shown too.
+- The table lists each deeper cut that lowers the bill again, up to 3 in past the first. Changing the step goes back to its first page.
+- The chart's line runs on from each dot only as far as that dot's side can be cut and still leave a box that holds any goods, even if that's between two steps. It starts again at the next dot.
+- When there's no trim, the page says why, and you can still change the step. It says if the goods rule out every trim, or if a finer cut would help. Otherwise it advises shrinking several sides, but only if that would work.
+- A parcel that's too heavy for everyone is told how many parts to split it into. It's warned if this box would be refused even at one part's weight, which is an even share rounded up to the hundredth.
+- **Undo trims** takes back a whole run of trims and changes of box. Changing the form or reloading ends it.
 
-## Cutting in steps
+### Goods and boxes
 
-- **Cut in steps of**, beside the smallest trim, is 0.01 in, ¼ in, ½ in or 1 in. It starts at 0.01 in, and can still be changed when there's no trim.
-- **Each cut is rounded up** to a whole number of steps, whatever that leaves of the side. It goes on the side where it saves most, or the longer of two that save the same, and its price, saving, carrier and reason are those of the rounded cut. That goes for the smallest trim, each carrier's own, the deeper ones with their chart, and the picture. Trims that round to the same cut are listed once, and the deeper ones reach 3 in past the first that's offered.
-- **A rounded cut still has to leave a box that holds the goods.** If it would crush them, or take a whole side, the trim is the smallest whole number of steps that does help, on any side. If there's none but a finer cut would help, the page says so, and doesn't advise shrinking several sides.
-- **The chart's line** runs on from each dot only as far as that dot's own side can be cut and still leave a box, one that holds any goods. That may be between two steps. There it breaks off, and it starts again at the next dot, if any.
-- **The choice is kept in the browser,** for all of its tabs, and isn't in the address. If what's kept can't be read, it's 0.01 in, with no warning, until any step is chosen. A choice that can't be saved is still used until a reload. Picking an example leaves it alone. Changing it leaves the form and "Undo trims" alone, and goes back to the first page of deeper trims.
-- **The step never changes what a box costs,** so the snug box and My boxes are the same at every step.
+- The snug box is the goods with twice the padding added to each side. A box holds the goods when the snug box fits inside it, even exactly, turned any way that's square to the walls. A box that doesn't is still priced, with a warning, and gets no trims. Without goods, a trim may leave a side as thin as 0.01 in.
+- **Use this box** writes a box's sides into the form, longest first. It's offered for the snug box when someone takes that, and it's cheaper or today's box is refused or too small. A side over 999 in counts as refused.
+- **Keep this box** needs only the form's three sides. The same sides in any order are one box, and a 21st is refused.
+- **My boxes** run cheapest first. Ties go to the smaller volume, the shorter longest side and then the shorter middle side. Then come those that are "Too small", and last any others that are "Refused", each in that order of size. With goods given, the first usable box is marked best.
+
+### What's saved
+
+- Your rates, boxes and step are each saved separately in the browser, and shared by its tabs. Two tabs that save at the same instant can lose a change.
+- A damaged or repeated box is left out, and the first 20 others are listed. A warning stays until you remove a box or keep one, even one that's already listed. A refused 21st doesn't end it.
+- One damaged rate card sets all three aside, with a warning. A list in which no box can be read is set aside in the same way. A page that was already open goes on showing what it last read. Such rates or such a list are saved afresh only at the next real change.
+- A damaged step is read as 0.01 in, with no warning. A step that can't be saved is still used until a reload.
 
 ## What's proved
 
