@@ -1,5 +1,5 @@
 import test_tabs { css, open_tab }
-import ./helpers { type_parcel }
+import ./helpers { change_rates, type_parcel }
 import ./samples { Sample }
 
 with test_tabs
@@ -77,10 +77,10 @@ test "a receipt with all six lines has each amount beside its name" {
 test "a total that's rounded below its lines lists a cent off" {
   tab = open_tab("/")
   type_parcel(tab, "4", "4", "4", "1.5")
-  tab.click("Edit rates for Magpie Post")
-  tab.type("Fuel surcharge (%)", "8")
-  tab.type("3. Money", "only the total, to the nearest cent")
-  tab.click("Save rates")
+  change_rates(tab, :magpie, [
+    ("Fuel surcharge (%)", "8"),
+    ("3. Money", "only the total, to the nearest cent"),
+  ])
 
   // 6.345 × 1.08 = 6.8526.
   expect tab.texts(css("[data-carrier=magpie] dd"))

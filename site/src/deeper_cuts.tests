@@ -1,5 +1,5 @@
 import test_tabs { BrowserTab, css, open_tab, wait }
-import ./helpers { type_goods, type_parcel }
+import ./helpers { listed_trims, step_choice, type_goods, type_parcel }
 
 with test_tabs
 
@@ -87,10 +87,6 @@ test "the section is left out when no trim helps" {
   expect not tab.is_visible(title)
 }
 
-fn listed_trims(tab: BrowserTab) -> List<Text> {
-  tab.texts(css("tbody td")).chunks(5).map(row => row[..3].join(", "))
-}
-
 test "only the trims that leave room for the goods are offered, also from the address" {
   tab = open_tab("/")
   type_goods(tab, "5", "20.2", "10", "1")
@@ -142,7 +138,7 @@ test "the line ends at a dot whose side can spare no more, though another side c
   expect dots(tab) == ["70,17", "98,21", "126,24", "153,196"]
   expect strokes(tab) == ["62,14 70,14 70,17 98,17 98,21 126,21 126,24 153,24 153,196"]
 
-  tab.type("Cut in steps of", "1 in")
+  tab.type(step_choice, "1 in")
   expect tab.texts(css(".staircase .price")) == ["$40.25", "$27.10"]
   expect dots(tab) == ["132,196"] and strokes(tab) == ["62,14 132,14 132,196"]
 }
@@ -161,13 +157,13 @@ test "the line breaks off between two dots, and is whole again without the goods
 
   // $18.12, $17.47 and $16.82 are 3.95, 4.60 and 5.25 below the bill, and $16.11 is 5.96.
   type_goods(tab, "", "", "", "1")
-  tab.type("Cut in steps of", "1 in")
+  tab.type(step_choice, "1 in")
   expect strokes(tab) == ["62,14 132,14 132,135 202,135 202,154 272,154 272,174 342,174 342,196"]
 }
 
 test "the line starts again at the next dot, and may break off between two steps" {
   tab = open_tab("/?a=22.2&b=14&c=8&lb=4.2&ga=22.2&gb=11.5&gc=6.5&pad=0&zone=midway")
-  tab.type("Cut in steps of", "1 in")
+  tab.type(step_choice, "1 in")
 
   // The 8 in side can spare 1.5 inches, and the 14 in side 2.5.
   expect dots(tab) == ["132,135", "202,196"]
@@ -176,7 +172,7 @@ test "the line starts again at the next dot, and may break off between two steps
 
 test "with no goods, the line ends just before its side would be all gone" {
   tab = open_tab("/?a=30&b=24&c=2&lb=2&zone=midway")
-  tab.type("Cut in steps of", "1 in")
+  tab.type(step_choice, "1 in")
   expect tab.texts(css(".staircase .price")) == ["$16.78", "$13.46"]
 
   // That's at 1.99 inches, where 2 would be at 202.

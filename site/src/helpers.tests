@@ -1,6 +1,6 @@
 // What several of the tests share.
 import random { Rng }
-import test_tabs { BrowserTab }
+import test_tabs { BrowserTab, css }
 import ./carriers { Carrier }
 import ./goods { Goods }
 import ./parcel { Carton, Edge, Parcel, Zone }
@@ -33,6 +33,24 @@ pub fn type_goods(tab: BrowserTab, a: Str, b: Str, c: Str, padding: Str) {
   tab.type("Goods side B", b)
   tab.type("Goods side C", c)
   tab.type("Padding", padding)
+}
+
+// Opens a carrier's rate card, types into each field that's named, and saves it.
+pub fn change_rates(tab: BrowserTab, carrier: Carrier, changes: [(Str, Str)]) {
+  tab.click("Edit rates for {carrier.title}")
+  for (field, text) in changes { tab.type(field, text) }
+  tab.click("Save rates")
+}
+
+pub fn change_rate(tab: BrowserTab, carrier: Carrier, field: Str, text: Str) {
+  change_rates(tab, carrier, [(field, text)])
+}
+
+pub const step_choice = "Cut in steps of"
+
+// Each trim on this page of the table, with its carrier and its bill.
+pub fn listed_trims(tab: BrowserTab) -> List<Text> {
+  tab.texts(css(".listing tbody td")).chunks(5).map(row => row[..3].join(", "))
 }
 
 // Generated values lean to the ends of their ranges, which gives slivers and boxes that nobody

@@ -1,5 +1,5 @@
 import test_tabs { BrowserTab, css, open_tab, wait }
-import ./helpers { type_goods, type_parcel }
+import ./helpers { change_rate, change_rates, type_goods, type_parcel }
 
 with test_tabs
 
@@ -10,11 +10,24 @@ fn keep(tab: BrowserTab, a: Int, b: Int, c: Int) {
 
 fn sizes(tab: BrowserTab) -> List<Text> { tab.texts(css("#my-boxes .size")) }
 
-fn rows(tab: BrowserTab) -> List<Text> {
+fn ranked_boxes(tab: BrowserTab) -> List<Text> {
   tab.texts(css("#my-boxes tbody td"))
     .chunks(4)
     .map(row => row.filter(cell => cell != "").join(", "))
 }
+
+// One box's part of the saved list. Its sides are text, so that they can be damaged.
+fn box_json(length: Str, width: Str = "4", height: Str = "3") -> Text {
+  `{"length":` + length + `,"width":` + width + `,"height":` + height + "}"
+}
+
+// Saves a list as another tab would, whatever is in it.
+fn store_boxes(tab: BrowserTab, boxes: [Text], is_heard: Bool = true) {
+  tab.store(:local, "boxes", `{"boxes":[` + boxes.join(",") + "]}", is_heard: is_heard)
+}
+
+// How the page lists a `box_json` that has the usual width and height.
+fn size_of(length: Int) -> Text { "{length} × 4 × 3 in" }
 
 fn stocked_tab() -> BrowserTab {
   tab = open_tab("/")
@@ -36,7 +49,7 @@ test "kept boxes outlast a reload, and are ranked for the goods" {
 
   type_goods(tab, "9", "6", "4", "1")
   expect tab.texts(css(".bill, .snug-sides, .snug b")) == ["$15.52", "11 × 8 × 6 in", "$8.15"]
-  expect rows(tab) == [
+  expect ranked_boxes(tab) == [
     "14 × 10 × 6 in Best of your boxes, $9.89, Magpie Post, Use this box",
     "12 × 9 × 8 in, $9.89, Magpie Post, Use this box",
     "12 × 12 × 12 in, $14.44, Magpie Post, Use this box",
@@ -65,17 +78,15 @@ test "each row's button gets that row's price, changes just the sides, and can b
 test "the list follows the weight, the zone and the rates, and names carriers that tie" {
   tab = open_tab("/")
   keep(tab, 5, 6, 4)
-  expect rows(tab) == ["6 × 5 × 4 in, $7.06, Magpie Post, Use this box"]
+  expect ranked_boxes(tab) == ["6 × 5 × 4 in, $7.06, Magpie Post, Use this box"]
   tab.type("Weight", "35")
   tab.type("Destination", "Zone 1: Same city")
-  expect rows(tab) == ["6 × 5 × 4 in, $20.32, Jackrabbit Express, Use this box"]
+  expect ranked_boxes(tab) == ["6 × 5 × 4 in, $20.32, Jackrabbit Express, Use this box"]
 
   // 0.89 + 35 × 0.53 is 19.44, and 4.53% of that is 0.88.
-  tab.click("Edit rates for Magpie Post")
-  tab.type("Zone 1 base ($)", "0.89")
-  tab.type("Fuel surcharge (%)", "4.53")
-  tab.click("Save rates")
-  expect rows(tab) == ["6 × 5 × 4 in, $20.32, Magpie Post or Jackrabbit Express, Use this box"]
+  change_rates(tab, :magpie, [("Zone 1 base ($)", "0.89"), ("Fuel surcharge (%)", "4.53")])
+  expect ranked_boxes(tab)
+    == ["6 × 5 × 4 in, $20.32, Magpie Post or Jackrabbit Express, Use this box"]
 }
 
 test "keeping takes the sides that are in the form, and needs nothing else" {
@@ -122,14 +133,11 @@ test "two tabs keep each other's boxes, and don't bring back one that's been rem
   expect sizes(first) == ["2 × 2 × 2 in", "3 × 3 × 3 in"] and sizes(second) == sizes(first)
 }
 
-const one_box = `{"length":1,"width":1,"height":1}`
-
 test "a tab that hasn't yet heard of another's box doesn't lose it" {
   tab = open_tab("/")
   keep(tab, 2, 2, 2)
-  both = `{"boxes":[{"length":2,"width":2,"height":2},` + one_box + "]}"
   type_parcel(tab, "3", "3", "3", "2")
-  tab.store(:local, "boxes", both, is_heard: false)
+  store_boxes(tab, [box_json("2", "2", "2"), box_json("1", "1", "1")], is_heard: false)
   tab.click(each("Keep this box", "Remove 2 × 2 × 2 in"))
   tab.reload()
   expect sizes(tab).has("1 × 1 × 1 in")
@@ -137,13 +145,10 @@ test "a tab that hasn't yet heard of another's box doesn't lose it" {
 
 test "a damaged list is set aside with a warning, and leaves the saved rates alone" {
   tab = open_tab("/")
-  tab.click("Edit rates for Magpie Post")
-  tab.type("Length fee ($)", "0")
-  tab.click("Save rates")
+  change_rate(tab, :magpie, "Length fee ($)", "0")
   saved_rates = tab.stored(:local, "rates")
 
-  damage = each("damaged", one_box.replace("1", "0"), `{"length":1,"width":2,"height":3}`)
-  tab.store(:local, "boxes", `{"boxes":[` + damage + "]}")
+  store_boxes(tab, [each("damaged", box_json("0", "0", "0"), box_json("1", "2", "3"))])
   tab.reload()
   expect tab.texts(css(".bill, .alert")) == ["$18.56", "Your saved list of boxes couldn't be read."]
 
@@ -153,8 +158,6 @@ test "a damaged list is set aside with a warning, and leaves the saved rates alo
 }
 
 const some_unread = "Some of your saved boxes couldn't be read."
-
-fn size_of(length: Int) -> Text { "{length} × 4 × 3 in" }
 
 test "one damaged box is left out with a warning, until a box is kept or removed" {
   set_time_limit(120s)
@@ -181,16 +184,11 @@ test "one damaged box is left out with a warning, until a box is kept or removed
   expect sizes(tab) == listed and tab.count(css(".alert")) == 0
 }
 
-fn store_lengths(tab: BrowserTab, lengths: [Text], is_heard: Bool = true) {
-  stock = lengths.map(length => `{"length":` + length + `,"width":4,"height":3}`)
-  tab.store(:local, "boxes", `{"boxes":[` + stock.join(",") + "]}", is_heard: is_heard)
-}
-
 test "a repeat or a broken box is left out, and keeping any box ends the warning" {
   set_time_limit(120s)
   tab = open_tab("/")
   for length in 5..=7 { keep(tab, length, 4, 3) }
-  store_lengths(tab, ["5", "6", each("5", "x")])
+  store_boxes(tab, [box_json("5"), box_json("6"), box_json(each("5", "x"))])
   expect sizes(tab) == [size_of(5), size_of(6)] and tab.texts(css(".alert")) == [some_unread]
 
   // One of these is listed already, and the other puts back just what was there before.
@@ -204,7 +202,7 @@ test "a repeat or a broken box is left out, and keeping any box ends the warning
 
 test "of more than 20 saved boxes, the first 20 that can be read are listed" {
   tab = open_tab("/")
-  store_lengths(tab, ["0", "26"] + List.filled_by(22, i => "{26 - i}"))
+  store_boxes(tab, [box_json("0"), box_json("26")] + List.filled_by(22, i => box_json("{26 - i}")))
   expect sizes(tab) == List.filled_by(20, i => size_of(i + 7))
   expect tab.texts(css(".alert")) == [some_unread]
 }
@@ -213,7 +211,7 @@ test "a tab that hasn't yet heard of the damage keeps the other boxes too" {
   tab = open_tab("/")
   keep(tab, 5, 4, 3)
   type_parcel(tab, "8", "4", "3", "2")
-  store_lengths(tab, ["5", "0", "7"], is_heard: false)
+  store_boxes(tab, [box_json("5"), box_json("0"), box_json("7")], is_heard: false)
   tab.click("Keep this box")
   expect sizes(tab) == [size_of(5), size_of(7), size_of(8)] and tab.count(css(".alert")) == 0
 }
@@ -233,9 +231,7 @@ test "a box that couldn't be saved isn't said to have been added, and can be tri
 test "a full list, with the smallest and largest goods, fits a phone, a tablet and a laptop" {
   set_time_limit(120s)
   tab = open_tab("/")
-  stock =
-    List.filled_by(20, i => `{"width":14.25,"height":10.25,"length":` + "{20 + i * 9}.25" + "}")
-  tab.store(:local, "boxes", `{"boxes":[` + stock.join(",") + "]}")
+  store_boxes(tab, List.filled_by(20, i => box_json("{20 + i * 9}.25", "14.25", "10.25")))
   for width in [340, 768, 1130] {
     tab.resize(width, 800)
     for (side, padding) in [("0.01", "0"), ("998.99", "12")] {

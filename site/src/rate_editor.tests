@@ -1,4 +1,5 @@
 import test_tabs { BrowserTab, css, open_tab }
+import ./helpers { change_rate }
 
 with test_tabs
 
@@ -6,12 +7,6 @@ const edit_magpie = "Edit rates for Magpie Post"
 const standard_prices: List<Text> = ["$23.26", "$22.07", "$25.50"]
 
 fn prices(tab: BrowserTab) -> List<Text> { tab.texts(css(".standing strong")) }
-
-fn change(tab: BrowserTab, carrier: Carrier, field: Str, text: Str) {
-  tab.click("Edit rates for {carrier.title}")
-  tab.type(field, text)
-  tab.click("Save rates")
-}
 
 test "an edit is previewed, saved and kept after a reload" {
   tab = open_tab("/")
@@ -95,7 +90,7 @@ test "each zone's two rates are saved for that zone, and for that carrier alone"
 
 test "the trims, their chart and the price before them all follow edited rates" {
   tab = open_tab("/")
-  change(tab, :magpie, "Zone 3 base ($)", "3.10")
+  change_rate(tab, :magpie, "Zone 3 base ($)", "3.10")
 
   // 3.10 + 12.66 + 4.50 comes to $21.17 with fuel, and 3.10 + 12.45 to $16.25.
   expect tab.texts(css(".headline")) == ["Take 0.2 in off the 22.2 in side and save $4.92."]
@@ -109,13 +104,13 @@ test "the reason that no trim helps follows edited rates" {
   tab = open_tab("/")
   tab.type("Weight", "250")
   expect tab.is_visible("It's too heavy for every carrier. Try splitting it in two.")
-  change(tab, :tortoise, "Weight limit (lb)", "250")
+  change_rate(tab, :tortoise, "Weight limit (lb)", "250")
   expect tab.is_visible("You're already paying for its actual weight, and not for air.")
 
   // 20 × 16 × 10 / 640 is exactly the duvet's 5 pounds.
   tab.click("Duvet")
   tab.type("Side C", "10")
-  change(tab, :magpie, "Cubic inches per pound", "640")
+  change_rate(tab, :magpie, "Cubic inches per pound", "640")
   expect tab.is_visible("You're already paying for its actual weight, and not for air.")
 }
 
@@ -126,7 +121,7 @@ test "a card with a mistake can't be saved, and can be discarded" {
     ("Girth fee ($)", "-1"),
     ("Zone 1 base ($)", ""),
   ] {
-    change(tab, :magpie, field, text)
+    change_rate(tab, :magpie, field, text)
     expect tab.is_visible("A field is blank or isn't valid.")
     tab.press("escape")
     tab.click("Discard")
@@ -136,7 +131,7 @@ test "a card with a mistake can't be saved, and can be discarded" {
 
 test "lowering the cheapest carrier's limit passes the title on" {
   tab = open_tab("/")
-  change(tab, :jackrabbit, "Length limit (in)", "22")
+  change_rate(tab, :jackrabbit, "Length limit (in)", "22")
   expect tab.texts(css(".bill, .winner")) == ["$23.26", "Magpie Post"]
 }
 
@@ -144,7 +139,7 @@ test "carriers that tie are both named" {
   tab = open_tab("/")
 
   // 3.96 + 12.66 + 4.50, and 0.95 for fuel.
-  change(tab, :magpie, "Zone 3 base ($)", "3.96")
+  change_rate(tab, :magpie, "Zone 3 base ($)", "3.96")
   expect tab.is_visible("Tied for cheapest")
   expect tab.texts(css(".winner")) == ["Magpie Post or Jackrabbit Express"]
   expect tab.texts(css(".rank")) == ["Cheapest", "Cheapest", "$3.43 more"]
@@ -153,7 +148,7 @@ test "carriers that tie are both named" {
 test "the standard rates can be put back" {
   tab = open_tab("/")
   for carrier in Carrier.all {
-    change(tab, carrier, "Fuel surcharge (%)", "50")
+    change_rate(tab, carrier, "Fuel surcharge (%)", "50")
     tab.click("Edit rates for {carrier.title}")
     tab.type("Girth fee ($)", "oops")
     tab.click("Fill in standard rates")
@@ -166,8 +161,8 @@ test "tabs that edit at the same time keep each other's changes" {
   (first, second) = (open_tab("/"), open_tab("/"))
   first.click(edit_magpie)
   first.type("Length fee ($)", "0")
-  change(second, :jackrabbit, "Fuel surcharge (%)", "0")
-  change(second, :magpie, "Fuel surcharge (%)", "0")
+  change_rate(second, :jackrabbit, "Fuel surcharge (%)", "0")
+  change_rate(second, :magpie, "Fuel surcharge (%)", "0")
 
   // The first press only points out what the other tab changed on this card.
   first.click("Save rates")
@@ -178,7 +173,7 @@ test "tabs that edit at the same time keep each other's changes" {
 
 test "a saved card that breaks the rules is set aside, with a warning" {
   tab = open_tab("/")
-  change(tab, :magpie, "Cubic inches per pound", "252")
+  change_rate(tab, :magpie, "Cubic inches per pound", "252")
   saved = tab.stored(:local, "rates") else panic("the rates were saved")
   tab.store(:local, "rates", saved.replace("252", "0"))
   tab.reload()
@@ -200,7 +195,7 @@ type WayOut = reload | other_address | escape
 test "every way out but Cancel and Save asks first, just when there's an edit to lose" {
   (made, way_out) = (each(Edit.all), each(WayOut.all))
   tab = open_tab("/")
-  change(tab, :magpie, "Fuel surcharge (%)", "0")
+  change_rate(tab, :magpie, "Fuel surcharge (%)", "0")
   tab.click(edit_magpie)
   match made {
     :nothing => {}
@@ -244,7 +239,7 @@ test "tabs that edit different zones of one card keep both changes" {
   (first, second) = (open_tab("/"), open_tab("/"))
   first.click(edit_magpie)
   first.type("Zone 2 base ($)", "2")
-  change(second, :magpie, "Zone 3 base ($)", "3")
+  change_rate(second, :magpie, "Zone 3 base ($)", "3")
   first.click("Save rates")
   expect not first.is_visible("Keep mine")
   first.click("Save rates")
@@ -288,7 +283,7 @@ test "tabs that change the very same rate are asked which to keep" {
   (first, second) = (open_tab("/"), open_tab("/"))
   first.click(edit_magpie)
   first.type("Zone 3 base ($)", "6.10")
-  change(second, :magpie, "Zone 3 base ($)", "3.10")
+  change_rate(second, :magpie, "Zone 3 base ($)", "3.10")
   first.click("Save rates")
   (answer, kept) = each(("Keep mine", "$24.31"), ("Use theirs", "$21.17"))
   first.click(answer)
@@ -298,7 +293,7 @@ test "tabs that change the very same rate are asked which to keep" {
 
 test "a page that's open when its saved rates are damaged doesn't call its prices standard" {
   tab = open_tab("/")
-  change(tab, :magpie, "Cubic inches per pound", "252")
+  change_rate(tab, :magpie, "Cubic inches per pound", "252")
   tab.store(:local, "rates", "damaged")
   expect prices(tab)[0] == "$18.71"
   expect tab.texts(css(".alert"))
@@ -308,7 +303,7 @@ test "a page that's open when its saved rates are damaged doesn't call its price
 test "however and whenever the rates are damaged, the warning says which prices are shown" {
   (divisor, is_reloaded) = (each("166", "252"), each(false, true))
   tab = open_tab("/")
-  change(tab, :magpie, "Cubic inches per pound", divisor)
+  change_rate(tab, :magpie, "Cubic inches per pound", divisor)
   tab.store(:local, "rates", each("damaged", `{"edited":[["magpie",{}]]}`))
   if is_reloaded { tab.reload() }
   expect tab.has_text(css(".alert"), "the standard ones") == (prices(tab) == standard_prices)
@@ -316,10 +311,10 @@ test "however and whenever the rates are damaged, the warning says which prices 
 
 test "filling in the standard rates keeps another tab's later change to a different zone" {
   (first, second) = (open_tab("/"), open_tab("/"))
-  change(first, :magpie, "Zone 2 base ($)", "2")
+  change_rate(first, :magpie, "Zone 2 base ($)", "2")
   first.click(edit_magpie)
   first.click("Fill in standard rates")
-  change(second, :magpie, "Zone 3 base ($)", "3")
+  change_rate(second, :magpie, "Zone 3 base ($)", "3")
   first.click("Save rates")
   expect not first.is_visible("Keep mine")
   first.click("Save rates")
@@ -330,6 +325,6 @@ test "filling in the standard rates keeps another tab's later change to a differ
 
 test "a rate that's out of range is told its range" {
   tab = open_tab("/")
-  change(tab, :magpie, each("Zone 4 per lb ($)", "Girth fee ($)"), "1000")
+  change_rate(tab, :magpie, each("Zone 4 per lb ($)", "Girth fee ($)"), "1000")
   expect tab.texts(css("fieldset .field-error")) == ["Use $0 to $999."]
 }

@@ -1,5 +1,5 @@
 import test_tabs { BrowserTab, css, open_tab }
-import ./helpers { type_parcel }
+import ./helpers { change_rates, type_parcel }
 
 with test_tabs
 
@@ -55,10 +55,7 @@ test "a box that's over a limit is drawn past it" {
 
 test "a fee that can't be charged isn't drawn" {
   tab = open_tab("/")
-  tab.click("Edit rates for Magpie Post")
-  tab.type("Length fee ($)", "0")
-  tab.type("Girth fee over (in)", "80")
-  tab.click("Save rates")
+  change_rates(tab, :magpie, [("Length fee ($)", "0"), ("Girth fee over (in)", "80")])
   expect tab.count(css("[data-carrier=magpie] .fee-zone")) == 0
   expect tab.texts(css("[data-carrier=magpie] .margin"))[..2]
     == ["19.5 in to spare", "28 in to spare"]

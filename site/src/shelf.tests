@@ -57,6 +57,11 @@ test "whatever happens to one saved box, the others are read" (
   }
 }
 
+test "a saved box's fields may come in any order" {
+  shelf = Shelf.read(`{"boxes":[{"width":4,"height":3,"length":5}]}`)
+  expect shelf?.boxes == [Carton(5, 4, 3)]
+}
+
 test "a list is set aside only if no box in it can be read" {
   expect Shelf.read(`{"boxes": []}`) == Shelf()
   expect Shelf.read(each("", "x", "null", "[]", `{"boxes":5}`, `{"boxes":[{"length":5}]}`)) is none

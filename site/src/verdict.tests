@@ -1,5 +1,5 @@
 import test_tabs { css, open_tab }
-import ./helpers { type_goods }
+import ./helpers { change_rate, type_goods }
 
 with test_tabs
 
@@ -96,9 +96,7 @@ test "a parcel that pays a fee for its size isn't told that it only pays for wei
 
 test "a parcel isn't told to shrink when no box would be taken" {
   tab = open_tab("/?a=9&b=9&c=9&lb=100&zone=local")
-  tab.click("Edit rates for Tortoise Freight")
-  tab.type("Girth limit (in)", "0.01")
-  tab.click("Save rates")
+  change_rate(tab, :tortoise, "Girth limit (in)", "0.01")
   expect tab.texts(css(".no-trim p")) == ["No carrier takes this weight in a box of any size."]
 }
 
