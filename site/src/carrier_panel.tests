@@ -1,5 +1,5 @@
 import test_tabs { css, open_tab }
-import ./helpers { change_rates, type_parcel }
+import ./helpers { change_rates, step_choice, type_parcel }
 import ./samples { Sample }
 
 with test_tabs
@@ -136,6 +136,16 @@ test "each carrier gives the smallest trim for its own price" {
 
   tab.click("Kettlebell")
   expect tab.texts(css(".own-trim"))[0] == "No trim to one side helps"
+}
+
+test "each carrier's own trim is rounded to the step" {
+  tab = open_tab("/")
+  tab.type(step_choice, "1 in")
+  expect tab.texts(css(".own-trim")) == [
+    "$18.12 with 1 in off the 22.2 in side",
+    "$20.75 with 1 in off the 8 in side",
+    "$24.70 with 1 in off the 8 in side",
+  ]
 }
 
 test "the two weights' bars are in proportion" {

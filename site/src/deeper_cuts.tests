@@ -1,5 +1,5 @@
 import test_tabs { css, open_tab, wait }
-import ./helpers { listed_trims, type_goods, type_parcel }
+import ./helpers { listed_trims, step_choice, type_goods, type_parcel }
 
 with test_tabs
 
@@ -95,4 +95,67 @@ test "goods that leave one page of trims don't leave the table on a later one" {
   tab.click("Next page")
   type_goods(tab, "54", "30", "8.8", "0")
   expect listed_trims(tab) == first_page[..3]
+}
+
+test "rounded trims are listed once, reach 3 inches past the first, and start at the first page" {
+  tab = open_tab("/?a=54&b=28&c=8&lb=30&zone=far")
+  tab.click("Next page")
+  tab.type(step_choice, "¼ in")
+
+  // 54 × 28 × 8 is billed as 54 pounds, and 54 × 28 × 7.75 as 52.5.
+  expect tab.texts(css(".headline, .why")) == [
+    "Take 0.25 in off the 8 in side and save $1.00.",
+    "Tortoise Freight bills 1.5 lb less, so you pay $58.30.",
+  ]
+  expect tab.count(css(".staircase circle")) == 13
+  expect listed_trims(tab)[0] == "0.25 in off the 8 in side, Tortoise Freight, $58.30"
+  tab.click("Next page")
+  expect listed_trims(tab)[5..] == ["3.25 in off the 8 in side, Tortoise Freight, $44.35"]
+
+  tab.type(step_choice, "1 in")
+  expect listed_trims(tab) == [
+    "1 in off the 8 in side, Tortoise Freight, $54.90",
+    "2 in off the 8 in side, Tortoise Freight, $50.15",
+    "3 in off the 8 in side, Tortoise Freight, $45.75",
+    "4 in off the 8 in side, Tortoise Freight, $43.00",
+  ]
+  expect tab.texts(css(".staircase .price")) == ["$59.30", "$43.00"]
+  expect tab.texts(css(".staircase .cut")).last() == "4 in"
+}
+
+test "a rounded cut has its own side and carrier" {
+  tab = open_tab("/")
+  tab.type(step_choice, "1 in")
+  expect listed_trims(tab) == [
+    "1 in off the 22.2 in side, Magpie Post, $18.12",
+    "2 in off the 22.2 in side, Magpie Post, $17.47",
+    "3 in off the 22.2 in side, Magpie Post, $16.82",
+    "4 in off the 8 in side, Jackrabbit Express, $16.11",
+  ]
+}
+
+test "a refused box is offered just the steps at which its price falls" {
+  tab = open_tab("/?a=108.3&b=10&c=10&lb=20&zone=nearby")
+  tab.type(step_choice, "½ in")
+  expect tab.is_visible("No carrier takes this parcel.")
+  expect listed_trims(tab) == [
+    "0.5 in off the 108.3 in side, Tortoise Freight, $80.05",
+    "1.5 in off the 108.3 in side, Tortoise Freight, $79.85",
+    "3 in off the 108.3 in side, Tortoise Freight, $79.65",
+  ]
+}
+
+test "the longest box is cut to fit at every step" {
+  tab = open_tab("/?a=998.01&b=0.01&c=0.01&lb=150&zone=remote")
+  for (label, cut) in [
+    ("0.01 in", "890.01"), ("¼ in", "890.25"), ("½ in", "890.5"), ("1 in", "891"),
+  ] {
+    tab.type(step_choice, label)
+
+    // 32 + 150 × 0.95 + 12 is 200.95375 with fuel.
+    expect listed_trims(tab) == ["{cut} in off the 998.01 in side, Tortoise Freight, $201.00"]
+  }
+
+  tab.type("Side A", "999")
+  expect listed_trims(tab) == ["891 in off the 999 in side, Tortoise Freight, $201.00"]
 }

@@ -1,5 +1,5 @@
 import test_tabs { BrowserTab, css, open_tab }
-import ./helpers { type_goods }
+import ./helpers { listed_trims, step_choice, type_goods }
 
 with test_tabs
 
@@ -50,4 +50,16 @@ test "a snug box with a side over 999 inches is shown, and refused" {
   tab = open_tab("/")
   type_goods(tab, "1", "999", "999", "12")
   expect panel(tab) == ["1023 × 1023 × 25 in", "No carrier takes it."]
+}
+
+test "with goods, the trims are rounded and the snug box isn't" {
+  tab = open_tab("/?a=16&b=12&c=10&lb=2&ga=9.1&gb=6&gc=4&pad=1&zone=midway")
+  tab.type(step_choice, "1 in")
+  expect listed_trims(tab) == [
+    "1 in off the 10 in side, Magpie Post, $14.44",
+    "2 in off the 10 in side, Magpie Post, $13.57",
+    "3 in off the 10 in side, Magpie Post, $12.49",
+    "4 in off the 10 in side, Magpie Post, $11.40",
+  ]
+  expect tab.texts(css(".snug-sides, .snug-price b")) == ["11.1 × 8 × 6 in", "$8.37"]
 }

@@ -1,5 +1,5 @@
 import test_tabs { css, open_tab }
-import ./helpers { change_rate, type_goods }
+import ./helpers { change_rate, listed_trims, step_choice, type_goods }
 
 with test_tabs
 
@@ -131,4 +131,56 @@ test "a refused box isn't told to shrink when its snug box is refused too" {
   tab.type("Padding", "0.5")
   expect tab.texts(css("tbody td"))
     == ["2 in off the 110 in side", "Tortoise Freight", "$80.05", "–", "Try"]
+}
+
+test "a rounded trim is pictured and gets its price, and can be undone at another step" {
+  tab = open_tab("/")
+  tab.type(step_choice, "¼ in")
+  expect listed_trims(tab)[0] == "0.25 in off the 22.2 in side, Magpie Post, $18.34"
+  expect tab.texts(css("[data-edge] tspan")) == ["22.2 in", "→ 21.95", "14 in", "8 in"]
+  tab.click("Try this trim")
+  expect tab.value("Side A") == "21.95" and tab.texts(css(".bill")) == ["$18.34"]
+
+  tab.type(step_choice, "1 in")
+  expect tab.value("Side A") == "21.95"
+  tab.click("Undo trims")
+  expect tab.value("Side A") == "22.2" and tab.texts(css(".bill")) == ["$22.07"]
+  expect tab.value(step_choice) == "inch"
+}
+
+test "the smallest trim moves to another side as the step grows" {
+  tab = open_tab("/?a=12.1&b=10.4&c=8&lb=2&zone=midway")
+  for (label, headline, price) in [
+    ("0.01 in", "Take 0.1 in off the 12.1 in side and save $0.22.", "$10.75"),
+    ("½ in", "Take 0.5 in off the 8 in side and save $0.44.", "$10.53"),
+    ("1 in", "Take 1 in off the 10.4 in side and save $0.66.", "$10.31"),
+  ] {
+    tab.type(step_choice, label)
+    expect tab.texts(css(".bill, .headline")) == ["$10.97", headline]
+    expect tab.has_text(css(".why"), "so you pay {price}.")
+  }
+}
+
+test "a step that leaves no trim says why, keeps the focus and can be changed back" {
+  tab = open_tab("/?a=22.2&b=14&c=8&lb=4.2&ga=22&gb=14&gc=8&pad=0&zone=midway")
+  tab.focus(step_choice)
+  tab.type(step_choice, "¼ in")
+  expect tab.texts(css(".headline, .no-trim p")) == [
+    "Every trim that would help leaves too little room for your goods. A finer step would allow one.",
+  ]
+  expect tab.texts(css(".own-trim")) == List.filled(3, "Your goods allow only a finer cut")
+  expect tab.count(css(".staircase, .offcut")) == 0 and tab.is_focused(step_choice)
+
+  tab.type(step_choice, "0.01 in")
+  expect tab.texts(css(".headline, .no-trim p"))
+    == ["Take 0.2 in off the 22.2 in side and save $3.73."]
+}
+
+test "a box with no whole step to spare is told of the finer cut" {
+  tab = open_tab("/?a=1&b=0.5&c=0.5&lb=1&zone=midway")
+  change_rate(tab, :magpie, "Length fee over (in)", "0.5")
+  tab.type(step_choice, "1 in")
+  expect tab.texts(css(".no-trim p")) == ["No cut in these steps helps, but a finer one would."]
+  expect tab.texts(css(".own-trim"))
+    == ["Only a finer cut helps", "No trim to one side helps", "No trim to one side helps"]
 }
