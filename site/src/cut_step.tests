@@ -30,7 +30,9 @@ test "no step changes the bill, a carrier's price or working, the snug box or my
 }
 
 const at_a_hundredth = "0.2 in off the 22.2 in side, Magpie Post, $18.34"
+const at_a_quarter = "0.25 in off the 22.2 in side, Magpie Post, $18.34"
 const at_a_half = "0.5 in off the 22.2 in side, Magpie Post, $18.34"
+const at_an_inch = "1 in off the 22.2 in side, Magpie Post, $18.12"
 
 test "the step outlasts a reload and an example, and isn't in the address" {
   tab = open_tab("/")
@@ -56,37 +58,28 @@ test "two tabs share the latest choice" {
   }
 }
 
-test "a step that can't be read is a hundredth, until another is chosen" {
+test "a step that can't be read is a hundredth with no warning, until it's chosen again" {
   set_time_limit(120s)
+  damage = each("x", "damaged", "", "0", "0.3", "null", `"eighth_inch"`)
+  is_reloaded = each(false, true)
   tab = open_tab("/")
   tab.click("Keep this box")
-  tab.type(step_choice, "1 in")
-  tab.store(:local, "step", each("damaged", "", "0", "0.3", "null", `"eighth_inch"`))
-  expect listed_trims(tab)[0] == at_a_hundredth
-  tab.reload()
-  expect tab.value(step_choice) == "hundredth" and listed_trims(tab)[0] == at_a_hundredth
-  expect tab.texts(css("#my-boxes .size, .alert")) == ["22.2 × 14 × 8 in"]
+  for (label, headline, first_row) in [
+    ("1 in", "Take 1 in off the 22.2 in side and save $3.95.", at_an_inch),
+    ("½ in", "Take 0.5 in off the 22.2 in side and save $3.73.", at_a_half),
+    ("¼ in", "Take 0.25 in off the 22.2 in side and save $3.73.", at_a_quarter),
+  ] {
+    tab.type(step_choice, label)
+    tab.store(:local, "step", damage)
+    if is_reloaded { tab.reload() }
+    expect tab.value(step_choice) == "hundredth" and listed_trims(tab)[0] == at_a_hundredth
+    expect tab.texts(css("#my-boxes .size, .alert")) == ["22.2 × 14 × 8 in"]
 
-  tab.type(step_choice, "½ in")
-  tab.reload()
-  expect listed_trims(tab)[0] == at_a_half
-}
-
-test "a step can be chosen again after its saved choice is damaged" {
-  (label, headline) = each(
-    ("1 in", "Take 1 in off the 22.2 in side and save $3.95."),
-    ("½ in", "Take 0.5 in off the 22.2 in side and save $3.73."),
-    ("¼ in", "Take 0.25 in off the 22.2 in side and save $3.73."),
-  )
-
-  tab = open_tab("/")
-  tab.type(step_choice, label)
-  tab.store(:local, "step", "x")
-  expect tab.value(step_choice) == "hundredth"
-  tab.type(step_choice, label)
-  expect tab.texts(css(".headline")) == [headline]
-  tab.reload()
-  expect tab.texts(css(".headline")) == [headline]
+    tab.type(step_choice, label)
+    expect tab.texts(css(".headline")) == [headline]
+    tab.reload()
+    expect tab.texts(css(".headline")) == [headline] and listed_trims(tab)[0] == first_row
+  }
 }
 
 test "whatever another tab has left in storage, the next choice is used, and kept if there's room" {
