@@ -11,6 +11,23 @@ test "the page opens on a priced example" {
   expect tab.texts(css(".bill, .winner")) == ["$22.07", "Jackrabbit Express"]
 }
 
+test "the example in README.md runs as shown" {
+  tab = open_tab("/")
+  type_parcel(tab, "20", "16", "10.5", "5")
+  expect tab.texts(css(".bill, .winner, .headline, .cheapest .billable")) == [
+    "$26.71",
+    "Jackrabbit Express",
+    "Take 0.5 in off the 10.5 in side and save $4.46.",
+    "26 lb billable",
+  ]
+
+  tab.click("Try this trim")
+  expect tab.value("Side C") == "10"
+    and tab.texts(css(".bill, .winner")) == ["$22.25", "Magpie Post"]
+  tab.click("Undo trims")
+  expect tab.value("Side C") == "10.5"
+}
+
 test "the price follows the sides, the weight and the zone" {
   tab = open_tab("/")
   type_parcel(tab, "5", "6", "4", "2")
@@ -77,6 +94,17 @@ test "an example fills the fields and keeps the destination" {
 
   // 7.25 + 35 × 0.31, and 2.22 for fuel.
   expect tab.value("Weight") == "35" and tab.texts(css(".bill")) == ["$20.32"]
+}
+
+test "an example is marked in any zone, until one of its numbers is changed" {
+  tab = open_tab("/")
+  marked = css(".samples [aria-pressed=true]")
+  tab.click("Skis")
+  expect tab.texts(marked) == ["Skis"]
+  tab.type("Destination", "Zone 1: Same city")
+  expect tab.texts(marked) == ["Skis"] and tab.texts(css(".bill")) == ["$33.80"]
+  tab.type("Weight", "13")
+  expect tab.texts(marked) == []
 }
 
 test "nobody is named when every carrier refuses" {

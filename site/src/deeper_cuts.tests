@@ -1,5 +1,5 @@
 import test_tabs { css, open_tab, wait }
-import ./helpers { listed_trims, step_choice, type_goods, type_parcel }
+import ./helpers { change_rate, listed_trims, step_choice, type_goods, type_parcel }
 
 with test_tabs
 
@@ -40,6 +40,17 @@ test "each row's button gets that row's bill and carrier, where the carrier chan
     expect tab.texts(css(".bill, .winner")) == [bill, carrier]
     tab.click("Undo trims")
   }
+}
+
+test "a row names only the first of the carriers that tie, and trying it names them all" {
+  tab = open_tab("/")
+  type_goods(tab, "5", "20.2", "10", "1")
+  change_rate(tab, :magpie, "Zone 3 base ($)", "4.15")
+  expect listed_trims(tab).has("1 in off the 8 in side, Magpie Post, $20.75")
+
+  tab.click("Try 1 in off the 8 in side")
+  expect tab.texts(css(".answer h2, .bill, .winner"))
+    == ["Tied for cheapest", "$20.75", "Magpie Post or Jackrabbit Express"]
 }
 
 test "a new box starts at the first page of its trims" {

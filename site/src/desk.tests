@@ -178,6 +178,23 @@ test "a link from before there were goods has none, and a padding typed alone ou
   expect tab.texts(css(".results:not(.stale) .bill, .advice")) == ["$11.01"]
 }
 
+test "a mistaken padding outlasts a reload, and has no complaint until there are goods" {
+  tab = open_tab("/")
+  tab.type("Padding", "x")
+  wait(1s)
+  tab.reload()
+  expect tab.address() == "/?a=22.2&b=14&c=8&lb=4.2&ga=&gb=&gc=&pad=x&zone=midway"
+  expect tab.value("Padding") == "x"
+  expect tab.texts(css(".results:not(.stale) .bill, .advice")) == ["$22.07"]
+
+  tab.type("Goods side A", "5")
+  expect tab.texts(css(".advice")) == [
+    "Goods side B is needed.",
+    "Goods side C is needed.",
+    "Padding has to be a number with up to two decimals, such as 0.25.",
+  ]
+}
+
 test "a link with goods is priced only when all of it has arrived" {
   set_time_limit(120s)
   size = each(1..=goods_query.size)

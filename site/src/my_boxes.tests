@@ -40,6 +40,19 @@ fn stocked_tab() -> BrowserTab {
   tab
 }
 
+test "a double click keeps a first box, which is said to be added until the sides change" {
+  tab = open_tab("/")
+  expect tab.texts(css("#my-boxes header p"))
+    == ["Press “Keep this box” for each size that you stock, and compare them here."]
+
+  tab.double_click("Keep this box")
+  expect tab.texts(css(".keep small, #my-boxes header p"))
+    == ["Added to My boxes.", "1 of 20, cheapest first at this weight and zone."]
+
+  tab.type("Side A", "23")
+  expect not tab.is_visible("Added to My boxes.")
+}
+
 test "kept boxes outlast a reload, and are ranked for the goods" {
   tab = stocked_tab()
   expect sizes(tab).size == 6
@@ -157,6 +170,18 @@ test "a damaged list is set aside with a warning, and leaves the saved rates alo
   expect tab.stored(:local, "rates") == saved_rates
 }
 
+test "a list that can't be read at all is saved afresh only at the next real change" {
+  tab = open_tab("/")
+  keep(tab, 5, 4, 3)
+  tab.store(:local, "boxes", "damaged")
+  keep(tab, 5, 4, 3)
+  expect tab.stored(:local, "boxes") == "damaged" and tab.count(css(".alert")) == 1
+
+  keep(tab, 6, 4, 3)
+  tab.reload()
+  expect sizes(tab) == [size_of(5), size_of(6)] and tab.count(css(".alert")) == 0
+}
+
 const some_unread = "Some of your saved boxes couldn't be read."
 
 test "one damaged box is left out with a warning, until a box is kept or removed" {
@@ -198,6 +223,18 @@ test "a repeat or a broken box is left out, and keeping any box ends the warning
   tab.reload()
   expect sizes(tab) == List.filled_by(length - 4, i => size_of(i + 5))
   expect tab.count(css(".alert")) == 0
+}
+
+test "a refused 21st box doesn't end the warning" {
+  tab = open_tab("/")
+  store_boxes(tab, [box_json("0")] + List.filled_by(20, i => box_json("{i + 5}")))
+  tab.click("Keep this box")
+  expect tab.texts(css(".keep small, .alert"))
+    == ["You can keep up to 20 boxes. Remove one first.", some_unread]
+
+  tab.reload()
+  expect sizes(tab) == List.filled_by(20, i => size_of(i + 5))
+  expect tab.texts(css(".alert")) == [some_unread]
 }
 
 test "of more than 20 saved boxes, the first 20 that can be read are listed" {

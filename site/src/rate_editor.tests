@@ -300,6 +300,18 @@ test "a page that's open when its saved rates are damaged doesn't call its price
     == ["Your saved rates couldn't be read, so these are the last ones that could be."]
 }
 
+test "damaged rates are saved afresh only at the next real change" {
+  tab = open_tab("/")
+  change_rate(tab, :magpie, "Cubic inches per pound", "252")
+  tab.store(:local, "rates", "damaged")
+  change_rate(tab, :magpie, "Cubic inches per pound", "252")
+  expect tab.stored(:local, "rates") == "damaged" and tab.count(css(".alert")) == 1
+
+  change_rate(tab, :jackrabbit, "Fuel surcharge (%)", "0")
+  tab.reload()
+  expect prices(tab) == ["$18.71", "$19.66", "$25.50"] and tab.count(css(".alert")) == 0
+}
+
 test "however and whenever the rates are damaged, the warning says which prices are shown" {
   (divisor, is_reloaded) = (each("166", "252"), each(false, true))
   tab = open_tab("/")

@@ -1,5 +1,5 @@
 import test_tabs { BrowserTab, css, open_tab }
-import ./helpers { listed_trims, step_choice, type_goods }
+import ./helpers { change_rate, listed_trims, step_choice, type_goods }
 
 with test_tabs
 
@@ -22,6 +22,17 @@ test "there's a snug box only once there are goods" {
   type_goods(tab, "5", "20.2", "10", "1")
   expect panel(tab)
     == ["22.2 × 12 × 7 in", "$18.76 with Jackrabbit Express, which saves $3.31.", use]
+}
+
+test "the snug box names every carrier that ties for it" {
+  tab = open_tab("/")
+  type_goods(tab, "5", "20.2", "10", "1")
+  change_rate(tab, :magpie, "Zone 3 base ($)", "3.90")
+  expect panel(tab) == [
+    "22.2 × 12 × 7 in",
+    "$18.76 with Magpie Post or Jackrabbit Express, which saves $3.25.",
+    use,
+  ]
 }
 
 test "undoing goes back past a box and the trim before it" {

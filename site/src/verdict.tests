@@ -94,6 +94,27 @@ test "a parcel that pays a fee for its size isn't told that it only pays for wei
   expect tab.texts(css(".no-trim p")) == ["It has to shrink on more than one side to cost less."]
 }
 
+test "a box that no one cut gets taken is told to shrink, unless its goods would never be taken" {
+  tab = open_tab("/?a=200&b=200&c=9&lb=1&zone=midway")
+  refused = "No carrier takes this parcel."
+  expect tab.texts(css(".nobody, .no-trim p"))
+    == [refused, "It has to shrink on more than one side to fit."]
+
+  type_goods(tab, "109", "20", "9", "0")
+  expect tab.texts(css(".nobody, .no-trim p"))
+    == [refused, "No carrier takes any box that holds your goods."]
+}
+
+test "a parcel that's as cheap as it can be is told so, by way of its goods if they're the cause" {
+  snug = open_tab("/?a=23&b=23&c=0.5&lb=2&ga=22.01&gb=22&gc=0.5&pad=0&zone=remote")
+  expect snug.texts(css(".bill, .no-trim p"))
+    == ["$15.72", "No box that holds your goods costs less."]
+
+  tiny = open_tab("/?a=3&b=3&c=3&lb=0.1&zone=midway")
+  expect tiny.texts(css(".bill, .no-trim p"))
+    == ["$5.55", "No cut to a single side gets below this price."]
+}
+
 test "a parcel isn't told to shrink when no box would be taken" {
   tab = open_tab("/?a=9&b=9&c=9&lb=100&zone=local")
   change_rate(tab, :tortoise, "Girth limit (in)", "0.01")
