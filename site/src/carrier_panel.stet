@@ -2,13 +2,15 @@
 import icons { Icon }
 import ./carriers { Carrier }
 import ./desk
-import ./parcel { Parcel }
+import ./obstacle { Obstacle }
+import ./offers { describe_cut }
+import ./own_trim { OwnTrim, find_own_trim }
+import ./parcel { Carton, Parcel }
 import ./pricing { price }
 import ./rate_card { RateCard }
 import ./rate_editor { RateEditor }
 import ./rulers { Rulers }
-import ./trimming { goods_rule_out_trims, smallest_trim, step_rules_out_trims }
-import ./units { Usd, dollars, inches }
+import ./units { Usd, dollars }
 import ./working { Working }
 
 pub view CarrierPanels(parcel: Parcel) {
@@ -21,6 +23,7 @@ view CarrierPanel(carrier: Carrier, parcel: Parcel) {
   var is_editing = false
   live card = desk.rates.card(carrier)
   live is_cheapest = desk.rates.cheapest(parcel).has(carrier)
+  live own_trim = find_own_trim(@card, parcel, desk.step)
 
   <article
     class="paper"
@@ -35,7 +38,7 @@ view CarrierPanel(carrier: Carrier, parcel: Parcel) {
         <small class="muted">{carrier.motto}</small>
       </div>
       <Standing offered={price(@card, parcel)} parcel={parcel} is_cheapest={@is_cheapest}/>
-      <OwnTrim card={@card} parcel={parcel}/>
+      <OwnTrimLine own={@own_trim} box={parcel.box}/>
     </header>
     <section>
       <h3 class="eyebrow">"Against the limits"</h3>
@@ -82,23 +85,21 @@ view Standing(offered: Usd?, parcel: Parcel, is_cheapest: Bool) {
   </p>
 }
 
-// The smallest trim for a seller who has to use this carrier, whether or not it's the cheapest.
-view OwnTrim(card: RateCard, parcel: Parcel) {
+view OwnTrimLine(own: OwnTrim, box: Carton) {
   <p class="own-trim">
-    if smallest_trim([card], parcel, desk.step, price(card, parcel)) is some(trim) {
-      side = parcel.box.side(trim.edge)
-      <b>{dollars(trim.price)}</b>
-      " with {inches(trim.cut)} off the {inches(side)} side"
-    } else {
-      lacks_room = goods_rule_out_trims([card], parcel, desk.step)
-      "{why_no_own_trim(lacks_room, step_rules_out_trims([card], parcel, desk.step))}"
+    match own {
+      :found(trim) => {
+        <b>{dollars(trim.price)}</b>
+        " with {describe_cut(trim.cut, box.side(trim.edge))}"
+      }
+      :missing(obstacle) => "{why_no_own_trim(obstacle)}"
     }
   </p>
 }
 
-table why_no_own_trim(lacks_room: Bool, needs_finer_step: Bool) -> Str {
-  true  | true  => "Your goods allow only a finer cut"
-  true  | false => "Your goods rule out a trim"
-  false | true  => "Only a finer cut helps"
-  false | false => "No trim to one side helps"
+table why_no_own_trim(obstacle: Obstacle) -> Str {
+  :goods_and_step => "Your goods allow only a finer cut"
+  :goods          => "Your goods rule out a trim"
+  :step           => "Only a finer cut helps"
+  :neither        => "No trim to one side helps"
 }
