@@ -1,17 +1,15 @@
 // Says why no trim to one side lowers the bill, and what would.
-import ./carriers { Carrier }
 import ./cut_step { CutStep }
 import ./goods { has_room }
 import ./measuring { measure }
 import ./parcel { Carton, Parcel }
 import ./rates { Rates, is_lower }
-import ./rounding { steps_up }
 import ./shrinking { smaller_never_raises_the_bill }
+import ./splitting { Split, find_split, is_right_split }
 import ./trimming { goods_rule_out_trims, smallest_trim, step_rules_out_trims }
-import ./units { Weight }
 
 pub type NoTrim =
-  | too_heavy(parts: Int, is_too_big: Bool)
+  | too_heavy(Split)
   | too_small
   | needs_finer_step(for_goods: Bool)
   | no_room(can_shrink: Bool)
@@ -27,11 +25,7 @@ const no_room_text = "Every trim that would help leaves too little room for your
 
 pub fn NoTrim.text(self) -> Text {
   match self {
-    :too_heavy(parts, is_too_big) => {
-      split = if parts == 2 { "in two" } else { "into {parts} parcels" }
-      warning = if is_too_big { " No carrier would take a part in a box this big." } else { "" }
-      "It's too heavy for every carrier. Try splitting it {split}.{warning}"
-    }
+    :too_heavy(split) => split.text()
     :too_small => "The box is already too small, so there's nothing to trim."
     :needs_finer_step(false) => "No cut in these steps helps, but a finer one would."
     :needs_finer_step(true) => "{no_room_text} A finer step would allow one."
@@ -55,17 +49,7 @@ fn least_box(parcel: Parcel) -> Carton? { (parcel.goods else return smallest_box
 // This is for a parcel that has no offers at this step. Unless it would have at a finer one, any
 // shrinking has to be on more than one side.
 pub fn why_none(rates: Rates, parcel: Parcel, step: CutStep) -> NoTrim {
-  // The parts are light enough for some carrier, and fewer wouldn't be.
-  claim if result is :too_heavy(parts, _) {
-    parts > 1
-      and is_light_enough(rates, parcel, parts)
-      and not is_light_enough(rates, parcel, parts - 1)
-  }
-
-  // The seller is warned just when no split into that many parts would get them sent in this box.
-  claim if result is :too_heavy(parts, is_too_big) {
-    is_too_big == not can_send_in_parts(rates, parcel, parts)
-  }
+  claim if result is :too_heavy(split) { is_right_split(split, rates, parcel) }
 
   // A seller is told to shrink the box only if that can work, and otherwise no box that holds the
   // goods would do better.
@@ -81,16 +65,16 @@ pub fn why_none(rates: Rates, parcel: Parcel, step: CutStep) -> NoTrim {
   }
 
   // The reasons that don't speak of the goods would hold without them.
-  claim if result is :too_heavy(_, _) | :never_fits | :paying_for_weight | :at_lowest_price {
+  claim if result is :too_heavy(_) | :never_fits | :paying_for_weight | :at_lowest_price {
     every box: Carton { not does_better(box, rates, parcel) }
   }
 
   // The goods are blamed just when they're the cause.
-  claim if result is not :too_heavy(_, _) {
+  claim if result is not :too_heavy(_) {
     (result is :too_small) == not has_room(parcel.box, parcel)
   }
 
-  claim if result is not :too_heavy(_, _) | :too_small {
+  claim if result is not :too_heavy(_) | :too_small {
     (result is :no_room(_) | :needs_finer_step(true))
       == goods_rule_out_trims(rates.cards(), parcel, step)
   }
@@ -101,16 +85,11 @@ pub fn why_none(rates: Rates, parcel: Parcel, step: CutStep) -> NoTrim {
   // Only a parcel that's refused is spoken of as one. The reasons about room and the step suit
   // either kind.
   claim if result is not :too_small | :no_room(_) | :needs_finer_step(_) {
-    (result is :too_heavy(_, _) | :fits_if_smaller | :goods_never_fit | :never_fits)
+    (result is :too_heavy(_) | :fits_if_smaller | :goods_never_fit | :never_fits)
       == (rates.bill(parcel) is none)
   }
 
-  most = rates.cards().map(card => card.max_weight).max() else panic("there are three cards")
-  if parcel.weight > most {
-    parts = steps_up(parcel.weight.units, most.units)
-    return :too_heavy(parts, is_part_refused(rates, parcel, parts))
-  }
-
+  if find_split(rates, parcel) is some(split) { return :too_heavy(split) }
   if not parcel.holds_goods() { return :too_small }
 
   least = Parcel { ..parcel, box: least_box(parcel) else panic("goods that fit have a snug box") }
@@ -154,37 +133,6 @@ pub fn why_none(rates: Rates, parcel: Parcel, step: CutStep) -> NoTrim {
     :paying_for_weight
   } else {
     :at_lowest_price
-  }
-}
-
-// A part goes in the same box, with an even share of the weight that's rounded up to the hundredth.
-fn is_part_refused(rates: Rates, parcel: Parcel, parts: Int) -> Bool {
-  require parts > 0
-  claim result == not can_send_in_parts(rates, parcel, parts)
-
-  part = Parcel { ..parcel, weight: Weight.units(steps_up(parcel.weight.units, parts)) }
-  prove every heaviest: Weight {
-    if heaviest >= part.weight {
-      not is_lower(rates.bill(Parcel { ..parcel, weight: heaviest }), rates.bill(part))
-    }
-  } by {
-    smaller_never_raises_the_bill(rates.cards(), part, Parcel { ..parcel, weight: heaviest })
-  }
-
-  rates.bill(part) is none
-}
-
-spec fn is_light_enough(rates: Rates, parcel: Parcel, parts: Int) -> Bool {
-  any carrier: Carrier {
-    parcel.weight.units <= parts * rates.card(carrier).max_weight.units
-  }
-}
-
-// However the weight is shared out, the heaviest part has at least an even share.
-spec fn can_send_in_parts(rates: Rates, parcel: Parcel, parts: Int) -> Bool {
-  any heaviest: Weight {
-    parcel.weight.units <= parts * heaviest.units
-      and rates.bill(Parcel { ..parcel, weight: heaviest }) is not none
   }
 }
 

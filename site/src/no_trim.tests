@@ -10,8 +10,11 @@ test "there's a reason when no trim helps" {
   expect why_none(Rates {}, sized(3, 3, 3, weight: 0.1), :hundredth).text().contains("No cut")
 }
 
-expect why_none(Rates {}, sized(9, 9, 9, weight: 300), :hundredth) == :too_heavy(2, false)
-expect why_none(Rates {}, sized(9, 9, 9, weight: 300.01), :hundredth) == :too_heavy(3, false)
+expect why_none(Rates {}, sized(9, 9, 9, weight: 300), :hundredth)
+  == :too_heavy(Split { parts: 2, is_box_too_big: false })
+
+expect why_none(Rates {}, sized(9, 9, 9, weight: 300.01), :hundredth)
+  == :too_heavy(Split { parts: 3, is_box_too_big: false })
 
 test "a part's weight is rounded up to the hundredth" {
   // Only Jackrabbit takes this length, and only Tortoise a part of over 100 pounds.
@@ -19,8 +22,10 @@ test "a part's weight is rounded up to the hundredth" {
   card.length.limit = 50
   rates.set_card(:tortoise, card)
   rates.set_card(:jackrabbit, RateCard { ..jackrabbit, max_weight: 100 })
-  expect why_none(rates, sized(60, 9, 9, weight: 200), :hundredth) == :too_heavy(2, false)
-  expect why_none(rates, sized(60, 9, 9, weight: 200.01), :hundredth) == :too_heavy(2, true)
+  expect why_none(rates, sized(60, 9, 9, weight: 200), :hundredth)
+    == :too_heavy(Split { parts: 2, is_box_too_big: false })
+  expect why_none(rates, sized(60, 9, 9, weight: 200.01), :hundredth)
+    == :too_heavy(Split { parts: 2, is_box_too_big: true })
 }
 
 test "the goods are given as the reason only where they are one" {
@@ -30,7 +35,10 @@ test "the goods are given as the reason only where they are one" {
     (holding(sized(200, 200, 9), 20, 20, 9), :fits_if_smaller),
     (holding(sized(200, 200, 9), 109, 20, 9), :goods_never_fit),
     (holding(sized(9, 9, 9, weight: 30), 9, 9, 9), :paying_for_weight),
-    (holding(sized(9, 9, 9, weight: 151), 10, 9, 9), :too_heavy(2, false)),
+    (
+      holding(sized(9, 9, 9, weight: 151), 10, 9, 9),
+      :too_heavy(Split { parts: 2, is_box_too_big: false }),
+    ),
     (holding(sized(999, 999, 999), 999, 999, 999, padding: 12), :too_small),
   ]
 
