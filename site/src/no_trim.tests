@@ -47,8 +47,8 @@ test "the goods are given as the reason only where they are one" {
 }
 
 test "the step and the goods are both named when the goods can spare only a finer cut" {
-  expect why_none(Rates {}, holding(lamp, 22, 14, 8), :quarter_inch) == :needs_finer_step(true)
-  expect why_none(Rates {}, holding(lamp, 22.01, 14, 8), :quarter_inch) == :no_room(false)
+  expect why_none(Rates {}, holding(lamp, 22, 14, 8), :quarter_inch) == :room_only_for_finer_step
+  expect why_none(Rates {}, holding(lamp, 22.01, 14, 8), :quarter_inch) == :no_room
 }
 
 test "the step alone is named when it would take a whole side" {
@@ -57,5 +57,5 @@ test "the step alone is named when it would take a whole side" {
   rates.set_card(:magpie, card)
   tiny = sized(1, 0.5, 0.5)
   parcel = each(tiny, holding(tiny, 0.1, 0.1, 0.1))
-  expect why_none(rates, parcel, :inch) == :needs_finer_step(false)
+  expect why_none(rates, parcel, :inch) == :needs_finer_step
 }
