@@ -1,12 +1,12 @@
 // Lists each point at which the bill falls, for a seller who can spare more than the smallest trim.
 import extra/data_table { Query }
+import ./buttons { TrimButton }
 import ./desk
 import ./offers { Offer }
 import ./parcel { Parcel }
 import ./staircase { Staircase }
 import ./trimming { look_ahead }
 import ./units { dollars, inches }
-import ./verdict { TrimButton }
 
 const rows_per_page = 7
 

@@ -2,12 +2,12 @@
 import icons { Icon }
 import storage
 import extra/data_table
+import ./buttons { SinglePressButton, UseBoxButton }
 import ./carriers { titles }
 import ./desk
 import ./parcel { Carton, Parcel }
 import ./ranking { Candidate, best_box, rank_boxes }
 import ./shelf { Keeping, Shelf, max_boxes }
-import ./snug_panel { UseBoxButton }
 import ./units { dollars }
 
 // This has a slot of its own, so that damage to it can't touch the rates.
@@ -23,13 +23,10 @@ pub view KeepButton() {
   }
 
   <div class="keep">
-    <button
-      class="small"
-      disabled={desk.entry.box() is none}
-      on.click={if event.click_count <= 1 { keep() }}
-    >
+    // A second press would replace "Added" with "Already in" before it could be read.
+    <SinglePressButton class="small" disabled={desk.entry.box() is none} on.press={keep()}>
       <Icon name={icons.bookmark_plus}/>"Keep this box"
-    </button>
+    </SinglePressButton>
     <small role="status">
       if @last is some((box, keeping)) and box == desk.entry.box() {
         if @saved.has_failed {
@@ -125,12 +122,11 @@ view RemoveButton(box: Carton) {
     Window.focus("my-boxes")
   }
 
-  // The next row takes this one's place at once, so a double click would otherwise remove both.
-  <button
+  <SinglePressButton
     class="small ghost icon"
     aria-label="Remove {box.text()}"
-    on.click={if event.click_count <= 1 { remove(box) }}
+    on.press={remove(box)}
   >
     <Icon name={icons.trash_2}/>
-  </button>
+  </SinglePressButton>
 }

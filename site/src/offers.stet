@@ -29,7 +29,9 @@ pub Offer is fields.Fields
 
 pub fn Offer.instruction(self) -> Text { describe_cut(@trim.cut, @side) }
 
-pub fn describe_cut(cut: Inches, side: Inches) -> Text { "{inches(cut)} off the {inches(side)} side" }
+pub fn describe_cut(cut: Inches, side: Inches) -> Text {
+  "{inches(cut)} off the {inches(side)} side"
+}
 
 pub fn find_offers(rates: Rates, parcel: Parcel, step: CutStep) -> List<Offer> {
   claim never panics

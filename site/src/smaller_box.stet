@@ -16,7 +16,12 @@ fn least_box(parcel: Parcel) -> Carton? { (parcel.goods else return smallest_box
 // A smaller box never costs more, so there are just two to try.
 pub fn try_smaller_boxes(rates: Rates, parcel: Parcel) -> SmallerBox {
   require parcel.holds_goods()
-  claim if result is :helps { least_box_helps(rates, parcel) } else { no_roomy_box_helps(rates, parcel) }
+  claim if result is :helps {
+    least_box_helps(rates, parcel)
+  } else {
+    no_roomy_box_helps(rates, parcel)
+  }
+
   claim (result is :never_helps) == no_box_helps(rates, parcel)
 
   proof no_roomy_box_beats_the_least(rates, parcel)
@@ -38,7 +43,9 @@ pub spec fn least_box_helps(rates: Rates, parcel: Parcel) -> Bool {
 
 // A roomy box is one that holds the goods.
 pub spec fn no_roomy_box_helps(rates: Rates, parcel: Parcel) -> Bool {
-  every box: Carton { not (has_room(box, parcel) and does_better(box, rates, parcel)) }
+  every box: Carton {
+    not (has_room(box, parcel) and does_better(box, rates, parcel))
+  }
 }
 
 pub spec fn no_box_helps(rates: Rates, parcel: Parcel) -> Bool {

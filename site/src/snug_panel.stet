@@ -1,8 +1,9 @@
 // The smallest box that holds the goods, and how its price compares.
+import ./buttons { UseBoxButton }
 import ./carriers { titles }
 import ./desk
 import ./goods { Goods }
-import ./parcel { Carton, Edge, Parcel }
+import ./parcel { Edge, Parcel }
 import ./snug { price_snug }
 import ./units { Usd, dollars, plain }
 
@@ -31,16 +32,4 @@ fn difference(saving: Usd?) -> Text {
   amount = saving else return ""
   if amount == 0 { return ", the same as now" }
   if amount > 0 { ", which saves {dollars(amount)}" } else { ", which is {dollars(-amount)} more" }
-}
-
-pub view UseBoxButton(box: Carton, ...button) {
-  fn use_box() {
-    desk.use_box(box)
-    Window.focus("verdict")
-  }
-
-  // A trim moves this button, which could bring it under the second half of a double click.
-  <button ... on.click={if event.click_count <= 1 { use_box() }}>
-    "Use this box"
-  </button>
 }

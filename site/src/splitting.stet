@@ -42,8 +42,8 @@ fn is_part_refused(rates: Rates, parcel: Parcel, parts: Int) -> Bool {
   rates.bill(part) is none
 }
 
-// The parts are light enough for some carrier, and fewer wouldn't be. The seller is warned just when
-// no split into that many parts would get them sent in this box.
+// The parts are light enough for some carrier, and fewer wouldn't be. The seller is warned just
+// when no split into that many parts would get them sent in this box.
 pub spec fn is_right_split(split: Split, rates: Rates, parcel: Parcel) -> Bool {
   split.parts > 1
     and is_light_enough(rates, parcel, split.parts)

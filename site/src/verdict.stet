@@ -1,6 +1,7 @@
 // The answer that the seller came for: who's cheapest, and how little would make it cheaper.
 import icons { Icon }
 import ./box_picture { BoxPicture }
+import ./buttons { TrimButton }
 import ./carriers { titles }
 import ./cut_step { CutStep }
 import ./desk
@@ -8,7 +9,6 @@ import ./no_trim { why_none }
 import ./offers { Offer, steepest_later }
 import ./parcel { Parcel }
 import ./snug_panel { SnugPanel }
-import ./trimming { Trim }
 import ./units { dollars }
 
 pub view Verdict(parcel: Parcel) {
@@ -108,16 +108,4 @@ fn outcome(offer: Offer) -> Text {
   } else {
     "ship it for {dollars(offer.trim.price)}"
   }
-}
-
-pub view TrimButton(trim: Trim, children: view(), ...button) {
-  fn try_trim() {
-    desk.try_trim(trim)
-    Window.focus("verdict")
-  }
-
-  // The next trim takes this one's place at once, so a double click would otherwise make both.
-  <button ... on.click={if event.click_count <= 1 { try_trim() }}>
-    children()
-  </button>
 }
