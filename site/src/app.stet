@@ -5,6 +5,7 @@ import ./desk
 import ./glossary { Glossary }
 import ./my_boxes { MyBoxes }
 import ./parcel_form { ParcelForm, Samples }
+import ./saved
 import ./verdict { Verdict }
 
 view Page() {
@@ -23,9 +24,9 @@ view Page() {
       <Samples/>
     </div>
     <div class="outputs">
-      if desk.are_rates_unreadable {
+      if saved.are_rates_unreadable {
         // A page that was already open keeps the rates that it had.
-        shown = if desk.rates.edited.is_empty() {
+        shown = if saved.rates.edited.is_empty() {
           "standard ones"
         } else {
           "last ones that could be"
@@ -43,7 +44,7 @@ view Page() {
           <MyBoxes parcel={parcel}/>
           <CarrierPanels parcel={parcel}/>
           if not desk.offers.is_empty() {
-            <DeeperCuts parcel={parcel} key="{parcel.box.text()} by {desk.step.name}"/>
+            <DeeperCuts parcel={parcel} key="{parcel.box.text()} by {saved.step.name}"/>
           }
         }
       </div>

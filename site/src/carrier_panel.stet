@@ -1,7 +1,6 @@
 // A panel for each carrier, side by side and always in the same order.
 import icons { Icon }
 import ./carriers { Carrier }
-import ./desk
 import ./obstacle { Obstacle }
 import ./offers { describe_cut }
 import ./own_trim { OwnTrim, find_own_trim }
@@ -10,6 +9,7 @@ import ./pricing { price }
 import ./rate_card { RateCard }
 import ./rate_editor { RateEditor }
 import ./rulers { Rulers }
+import ./saved
 import ./units { Usd, dollars }
 import ./working { Working }
 
@@ -21,9 +21,9 @@ pub view CarrierPanels(parcel: Parcel) {
 
 view CarrierPanel(carrier: Carrier, parcel: Parcel) {
   var is_editing = false
-  live card = desk.rates.card(carrier)
-  live is_cheapest = desk.rates.cheapest(parcel).has(carrier)
-  live own_trim = find_own_trim(@card, parcel, desk.step)
+  live card = saved.rates.card(carrier)
+  live is_cheapest = saved.rates.cheapest(parcel).has(carrier)
+  live own_trim = find_own_trim(@card, parcel, saved.step)
 
   <article
     class="paper"
@@ -56,7 +56,7 @@ view CarrierPanel(carrier: Carrier, parcel: Parcel) {
       >
         <Icon name={icons.pencil}/>"Edit rates"
       </button>
-      if desk.rates.edited.has(carrier) { <span class="badge">"Edited"</span> }
+      if saved.rates.edited.has(carrier) { <span class="badge">"Edited"</span> }
     </footer>
   </article>
   if @is_editing {
@@ -74,7 +74,7 @@ view Logo(carrier: Carrier) {
 
 view Standing(offered: Usd?, parcel: Parcel, is_cheapest: Bool) {
   <p class="standing">
-    if offered is some(total) and desk.rates.bill(parcel) is some(bill) {
+    if offered is some(total) and saved.rates.bill(parcel) is some(bill) {
       <strong>{dollars(total)}</strong>
       <span class="rank">
         if is_cheapest { "Cheapest" } else { "{dollars(total - bill)} more" }

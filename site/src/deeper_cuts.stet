@@ -4,6 +4,7 @@ import ./buttons { TrimButton }
 import ./desk
 import ./offers { Offer }
 import ./parcel { Parcel }
+import ./saved
 import ./staircase { Staircase }
 import ./trimming { look_ahead }
 import ./units { dollars, inches }
@@ -35,12 +36,12 @@ pub view DeeperCuts(parcel: Parcel) {
       <p class="muted">
         which = if parcel.goods is none { "each one" } else { "each that your goods allow" }
         "The bill falls in steps. Here's {which}, up to {inches(look_ahead)} past the smallest trim."
-        if desk.step is not :hundredth {
-          " Cuts are rounded up to a multiple of {desk.step.label}."
+        if saved.step is not :hundredth {
+          " Cuts are rounded up to a multiple of {saved.step.label}."
         }
       </p>
     </header>
-    <Staircase parcel={parcel} bill={desk.rates.bill(parcel)} offers={desk.offers}/>
+    <Staircase parcel={parcel} bill={saved.rates.bill(parcel)} offers={desk.offers}/>
     <div class="listing">
       <data_table.Table table={@table} label="Trims that lower the bill">
         view cell(offer, field) { <OfferCell offer={offer} field={field}/> }

@@ -1,15 +1,10 @@
-// The page's state: what's been typed, the rate cards that it's priced by, and how finely it's cut.
-import json
+// The page's state: what's been typed, and the address that holds it.
 import router
-import storage
-import ./carriers { Carrier }
-import ./cut_step { CutStep }
 import ./entry { Entry, usual_padding }
 import ./offers { Offer, find_offers }
 import ./parcel { Carton, Zone }
-import ./rate_card { RateCard }
-import ./rates { Rates }
 import ./samples { Sample }
+import ./saved
 import ./trimming { Trim }
 
 const first_example = Sample.lamp.entry()
@@ -22,19 +17,8 @@ pub var parcel = @entry.parcel()
 
 pub live is_complete = @entry.parcel() is not none
 
-live saved = storage.slot("rates", Rates {})
-pub live rates = @saved.value
-pub live are_rates_unreadable = @saved.is_unreadable
-
-live saved_step = storage.slot("step", CutStep.hundredth, from_text: read_step)
-pub live step = @saved_step.value
-
-// Damage is read as a hundredth. A slot that can't read its text holds on to its last value, and
-// then won't save that value again.
-fn read_step(text: Str) -> CutStep? { json.try_decode<CutStep>(text) else CutStep.hundredth }
-
 pub live offers = if @parcel is some(parcel) {
-  find_offers(@rates, parcel, @step)
+  find_offers(saved.rates, parcel, saved.step)
 } else {
   List<Offer>()
 }
@@ -47,12 +31,6 @@ pub fn enter(typed: Entry) {
   @untrimmed = none
   if typed.parcel() is some(valid) { @parcel = valid }
 }
-
-pub fn save_card(carrier: Carrier, card: RateCard) {
-  @saved.change(it => it.set_card(carrier, card))
-}
-
-pub fn choose_step(chosen: CutStep) { @saved_step.set(chosen) }
 
 pub fn try_trim(trim: Trim) { try_out(@entry.trimmed(trim.edge, trim.cut) else return) }
 pub fn use_box(box: Carton) { try_out(@entry.with_box(box)) }

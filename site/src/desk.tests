@@ -2,6 +2,7 @@ import random
 import test_tabs { BrowserTab, css, open_tab, wait }
 import ./helpers { type_goods, type_parcel }
 import ./units { dollars }
+import ./rates { Rates }
 
 with test_tabs
 

@@ -1,25 +1,21 @@
-// The seller's own boxes, which are kept in the browser and priced for the parcel in the form.
+// Lists the seller's own boxes, priced for the parcel in the form, and keeps or removes one.
 import icons { Icon }
-import storage
 import extra/data_table
 import ./buttons { SinglePressButton, UseBoxButton }
 import ./carriers { titles }
 import ./desk
 import ./parcel { Carton, Parcel }
 import ./ranking { Candidate, best_box, rank_boxes }
-import ./shelf { Keeping, Shelf, max_boxes }
+import ./saved
+import ./shelf { Keeping, max_boxes }
 import ./units { dollars }
-
-// This has a slot of its own, so that damage to it can't touch the rates.
-live saved = storage.slot("boxes", Shelf(), from_text: Shelf.read)
-live boxes = @saved.value.boxes
 
 pub view KeepButton() {
   var last: (Carton, Keeping)? = none
 
   fn keep() {
     box = desk.entry.box() else return
-    @last = (box, @saved.change(shelf => shelf.keep(box)))
+    @last = (box, saved.keep_box(box))
   }
 
   <div class="keep">
@@ -29,10 +25,10 @@ pub view KeepButton() {
     </SinglePressButton>
     <small role="status">
       if @last is some((box, keeping)) and box == desk.entry.box() {
-        if @saved.has_failed {
+        if saved.has_saving_boxes_failed {
           "This browser couldn't save your boxes."
         } else {
-          "{news(box, keeping, @boxes)}"
+          "{news(box, keeping, saved.boxes)}"
         }
       }
     </small>
@@ -63,24 +59,24 @@ pub view MyBoxes(parcel: Parcel) {
     <header>
       <h2>"My boxes"</h2>
       <p class="muted">
-        if @boxes.is_empty() {
+        if saved.boxes.is_empty() {
           "Press “Keep this box” for each size that you stock, and compare them here."
         } else {
-          "{@boxes.size} of {max_boxes}, cheapest first at this weight and zone."
+          "{saved.boxes.size} of {max_boxes}, cheapest first at this weight and zone."
         }
       </p>
     </header>
-    if @saved.is_unreadable {
+    if saved.are_all_boxes_unreadable {
       <p class="alert warning">"Your saved list of boxes couldn't be read."</p>
-    } else if @saved.value.has_gaps {
+    } else if saved.are_some_boxes_unreadable {
       <p class="alert warning">"Some of your saved boxes couldn't be read."</p>
     }
-    if not @boxes.is_empty() { <Ranking parcel={parcel}/> }
+    if not saved.boxes.is_empty() { <Ranking parcel={parcel}/> }
   </section>
 }
 
 view Ranking(parcel: Parcel) {
-  live ranked = rank_boxes(desk.rates, parcel, @boxes)
+  live ranked = rank_boxes(saved.rates, parcel, saved.boxes)
   live best = best_box(@ranked, parcel)
   live table = data_table.table(@ranked, listed => listed.box.text(), columns)
 
@@ -118,7 +114,7 @@ view BoxCell(listed: Candidate, field: Str, is_best: Bool) {
 
 view RemoveButton(box: Carton) {
   fn remove(unwanted: Carton) {
-    @saved.change(shelf => shelf.remove(unwanted))
+    saved.remove_box(unwanted)
     Window.focus("my-boxes")
   }
 

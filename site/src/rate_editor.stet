@@ -10,12 +10,13 @@ import ./desk
 import ./parcel { Zone }
 import ./pricing { price }
 import ./rate_card { GirthStyle, MoneyRounding, RateCard, SideStep, SizeRule, WeightStep }
+import ./saved
 import ./units { dollars }
 
 const discard_question = "Discard your changes?"
 
 pub view RateEditor(carrier: Carrier, on.close) {
-  var draft = Draft.of(CardForm(desk.rates.card(carrier)))
+  var draft = Draft.of(CardForm(saved.rates.card(carrier)))
   live is_unsaved = form_state.is_dirty("rate-card")
 
   task ask_before_leaving {
@@ -42,7 +43,7 @@ pub view RateEditor(carrier: Carrier, on.close) {
   }
 
   fn save(edited: calls.Edit<CardForm>) {
-    desk.save_card(carrier, form_state.typed(edited).card())
+    saved.set_card(carrier, form_state.typed(edited).card())
     on.close()
   }
 

@@ -174,8 +174,8 @@ test "tabs that edit at the same time keep each other's changes" {
 test "a saved card that breaks the rules is set aside, with a warning" {
   tab = open_tab("/")
   change_rate(tab, :magpie, "Cubic inches per pound", "252")
-  saved = tab.stored(:local, "rates") else panic("the rates were saved")
-  tab.store(:local, "rates", saved.replace("252", "0"))
+  whole = tab.stored(:local, "rates") else panic("the rates were saved")
+  tab.store(:local, "rates", whole.replace("252", "0"))
   tab.reload()
   expect prices(tab) == standard_prices
   expect tab.is_visible("Your saved rates couldn't be read, so these are the standard ones.")

@@ -1,15 +1,15 @@
 // The smallest box that holds the goods, and how its price compares.
 import ./buttons { UseBoxButton }
 import ./carriers { titles }
-import ./desk
 import ./goods { Goods }
 import ./parcel { Edge, Parcel }
+import ./saved
 import ./snug { price_snug }
 import ./units { Usd, dollars, plain }
 
 pub view SnugPanel(parcel: Parcel, goods: Goods) {
   sides = Edge.all.map(edge => plain(goods.padded(edge))).join(" × ")
-  priced = price_snug(desk.rates, parcel)
+  priced = price_snug(saved.rates, parcel)
 
   <div class="snug">
     <div>

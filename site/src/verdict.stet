@@ -8,6 +8,7 @@ import ./desk
 import ./no_trim { why_none }
 import ./offers { Offer, steepest_later }
 import ./parcel { Parcel }
+import ./saved
 import ./snug_panel { SnugPanel }
 import ./units { dollars }
 
@@ -24,10 +25,10 @@ pub view Verdict(parcel: Parcel) {
 }
 
 view Cheapest(parcel: Parcel) {
-  live winners = desk.rates.cheapest(parcel)
+  live winners = saved.rates.cheapest(parcel)
 
   <div class="answer" role="status">
-    if desk.rates.bill(parcel) is some(bill) {
+    if saved.rates.bill(parcel) is some(bill) {
       <h2 class="eyebrow">
         if @winners.size > 1 { "Tied for cheapest" } else { "Cheapest" }
       </h2>
@@ -50,7 +51,7 @@ view Cheapest(parcel: Parcel) {
 
 view TrimsSoFar() {
   if desk.untrimmed is some(typed) and typed.parcel() is some(whole) {
-    was = desk.rates.bill(whole).map(bill => dollars(bill)) else "refused"
+    was = saved.rates.bill(whole).map(bill => dollars(bill)) else "refused"
     <p class="so-far">
       <span>"It was {was} at {whole.box.text()}."</span>
       " "
@@ -71,7 +72,7 @@ view Tip(parcel: Parcel) {
     if desk.offers.first() is some(offer) {
       <SmallestTrim offer={offer}/>
     } else {
-      <p>{why_none(desk.rates, parcel, desk.step).text()}</p>
+      <p>{why_none(saved.rates, parcel, saved.step).text()}</p>
     }
   </div>
 }
@@ -79,7 +80,7 @@ view Tip(parcel: Parcel) {
 view StepChoice() {
   <label class="cut-step">
     "Cut in steps of"
-    <select value={desk.step} on.change={desk.choose_step(value)}>
+    <select value={saved.step} on.change={saved.choose_step(value)}>
       for step in CutStep.all {
         <option value={step.name}>{step.label}</option>
       }
