@@ -4,6 +4,8 @@ import ./deeper_cuts { DeeperCuts }
 import ./desk
 import ./glossary { Glossary }
 import ./my_boxes { MyBoxes }
+import ./offers { find_offers }
+import ./parcel { Parcel }
 import ./parcel_form { ParcelForm, Samples }
 import ./saved
 import ./verdict { Verdict }
@@ -39,14 +41,7 @@ view Page() {
         </p>
       }
       <div class="results" class.stale={not desk.is_complete} inert={not desk.is_complete}>
-        if desk.parcel is some(parcel) {
-          <Verdict parcel={parcel}/>
-          <MyBoxes parcel={parcel}/>
-          <CarrierPanels parcel={parcel}/>
-          if not desk.offers.is_empty() {
-            <DeeperCuts parcel={parcel} key="{parcel.box.text()} by {saved.step.name}"/>
-          }
-        }
+        if desk.parcel is some(parcel) { <Results parcel={parcel}/> }
       </div>
       <Glossary/>
     </div>
@@ -55,4 +50,16 @@ view Page() {
     </footer>
   </main>
   <dialog.ConfirmDialog/>
+}
+
+// The offers are found here, once, and handed on with the parcel that they're for.
+view Results(parcel: Parcel) {
+  live offers = find_offers(saved.rates, parcel, saved.step)
+
+  <Verdict parcel={parcel} offers={@offers}/>
+  <MyBoxes parcel={parcel}/>
+  <CarrierPanels parcel={parcel}/>
+  if not @offers.is_empty() {
+    <DeeperCuts parcel={parcel} offers={@offers} key="{parcel.box.text()} by {saved.step.name}"/>
+  }
 }

@@ -1,7 +1,6 @@
 // Lists each point at which the bill falls, for a seller who can spare more than the smallest trim.
 import extra/data_table { Query }
 import ./buttons { TrimButton }
-import ./desk
 import ./offers { Offer }
 import ./parcel { Parcel }
 import ./saved
@@ -20,15 +19,10 @@ const columns = [
   data_table.actions_column("Try", width: 64),
 ]
 
-pub view DeeperCuts(parcel: Parcel) {
+pub view DeeperCuts(parcel: Parcel, offers: [Offer]) {
   var query = Query { page_size: rows_per_page }
-  live table = data_table.table(
-    desk.offers,
-    offer => "{offer.trim.cut}",
-    columns,
-    @query,
-    on.query: @query = value,
-  )
+  live table =
+    data_table.table(offers, offer => "{offer.trim.cut}", columns, @query, on.query: @query = value)
 
   <section class="paper">
     <header>
@@ -41,12 +35,12 @@ pub view DeeperCuts(parcel: Parcel) {
         }
       </p>
     </header>
-    <Staircase parcel={parcel} bill={saved.rates.bill(parcel)} offers={desk.offers}/>
+    <Staircase parcel={parcel} bill={saved.rates.bill(parcel)} offers={offers}/>
     <div class="listing">
       <data_table.Table table={@table} label="Trims that lower the bill">
         view cell(offer, field) { <OfferCell offer={offer} field={field}/> }
       </data_table.Table>
-      if desk.offers.size > rows_per_page { <data_table.Footer table={@table}/> }
+      if offers.size > rows_per_page { <data_table.Footer table={@table}/> }
     </div>
   </section>
 }

@@ -1,10 +1,8 @@
 // The page's state: what's been typed, and the address that holds it.
 import router
 import ./entry { Entry, usual_padding }
-import ./offers { Offer, find_offers }
 import ./parcel { Carton, Zone }
 import ./samples { Sample }
-import ./saved
 import ./trimming { Trim }
 
 const first_example = Sample.lamp.entry()
@@ -17,28 +15,23 @@ pub var parcel = @entry.parcel()
 
 pub live is_complete = @entry.parcel() is not none
 
-pub live offers = if @parcel is some(parcel) {
-  find_offers(saved.rates, parcel, saved.step)
-} else {
-  List<Offer>()
-}
-
 // What was typed before a run of trims and changes of box, to go back to.
-pub var untrimmed: Entry? = none
+pub var before_resizing: Entry? = none
 
 pub fn enter(typed: Entry) {
   @entry = typed
-  @untrimmed = none
+  @before_resizing = none
   if typed.parcel() is some(valid) { @parcel = valid }
 }
 
-pub fn try_trim(trim: Trim) { try_out(@entry.trimmed(trim.edge, trim.cut) else return) }
-pub fn use_box(box: Carton) { try_out(@entry.with_box(box)) }
+pub fn undo_resizing() { enter(@before_resizing else return) }
+pub fn try_trim(trim: Trim) { resize(@entry.trimmed(trim.edge, trim.cut) else return) }
+pub fn use_box(box: Carton) { resize(@entry.with_box(box)) }
 
-fn try_out(resized: Entry) {
-  original = @untrimmed else @entry
+fn resize(resized: Entry) {
+  original = @before_resizing else @entry
   enter(resized)
-  @untrimmed = original
+  @before_resizing = original
 }
 
 // Whatever a link has lost is left blank, so that the form asks for it.

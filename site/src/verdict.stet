@@ -12,15 +12,15 @@ import ./saved
 import ./snug_panel { SnugPanel }
 import ./units { dollars }
 
-pub view Verdict(parcel: Parcel) {
+pub view Verdict(parcel: Parcel, offers: [Offer]) {
   <section id="verdict" class="verdict paper" aria-label="Cheapest price" tabindex="-1">
     <div class="words">
       <Cheapest parcel={parcel}/>
-      <TrimsSoFar/>
-      <Tip parcel={parcel}/>
+      <ResizingSoFar/>
+      <Tip parcel={parcel} offers={offers}/>
       if parcel.goods is some(goods) { <SnugPanel parcel={parcel} goods={goods}/> }
     </div>
-    <BoxPicture box={parcel.box} goods={parcel.goods} trim={desk.offers.first()?.trim}/>
+    <BoxPicture box={parcel.box} goods={parcel.goods} trim={offers.first()?.trim}/>
   </section>
 }
 
@@ -49,28 +49,28 @@ view Cheapest(parcel: Parcel) {
   </div>
 }
 
-view TrimsSoFar() {
-  if desk.untrimmed is some(typed) and typed.parcel() is some(whole) {
+view ResizingSoFar() {
+  if desk.before_resizing?.parcel() is some(whole) {
     was = saved.rates.bill(whole).map(bill => dollars(bill)) else "refused"
     <p class="so-far">
       <span>"It was {was} at {whole.box.text()}."</span>
       " "
-      <button class="link" on.click={desk.enter(typed)}>"Undo trims"</button>
+      <button class="link" on.click={desk.undo_resizing()}>"Undo trims"</button>
     </p>
   }
 }
 
 // The choice of step stays drawn, so it keeps the focus when it makes the trim come or go.
-view Tip(parcel: Parcel) {
-  <div class="tip" class.no-trim={desk.offers.is_empty()}>
+view Tip(parcel: Parcel, offers: [Offer]) {
+  <div class="tip" class.no-trim={offers.is_empty()}>
     <header>
       <h2 class="eyebrow">
-        if desk.offers.is_empty() { "No trim helps" } else { "Smallest trim that helps" }
+        if offers.is_empty() { "No trim helps" } else { "Smallest trim that helps" }
       </h2>
       <StepChoice/>
     </header>
-    if desk.offers.first() is some(offer) {
-      <SmallestTrim offer={offer}/>
+    if offers.first() is some(offer) {
+      <SmallestTrim offer={offer} steeper={steepest_later(offers)}/>
     } else {
       <p>{why_none(saved.rates, parcel, saved.step).text()}</p>
     }
@@ -88,13 +88,13 @@ view StepChoice() {
   </label>
 }
 
-view SmallestTrim(offer: Offer) {
+view SmallestTrim(offer: Offer, steeper: Offer?) {
   <p class="headline">"Take {offer.instruction()} and {outcome(offer)}."</p>
   <p class="why">"{offer.carrier.title} {offer.reason}, so you pay {dollars(offer.trim.price)}."</p>
   <TrimButton trim={offer.trim} class="primary">
     <Icon name={icons.scissors}/>"Try this trim"
   </TrimButton>
-  if steepest_later(desk.offers) is some(deeper) {
+  if steeper is some(deeper) {
     <p class="deeper">
       <span>"Or take {deeper.instruction()} and " <b>{outcome(deeper)}</b> "."</span>
       " "
