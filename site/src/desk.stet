@@ -39,9 +39,9 @@ fn entry_in_address() -> Entry? {
   names = ["a", "b", "c", "lb", "ga", "gb", "gc", "pad", "zone"]
   if names.all(name => router.query(name) is none) { return none }
   linked = Entry {
-    a: router.query("a") else "",
-    b: router.query("b") else "",
-    c: router.query("c") else "",
+    side_a: router.query("a") else "",
+    side_b: router.query("b") else "",
+    side_c: router.query("c") else "",
     weight: router.query("lb") else "",
     zone: Zone.from_name(router.query("zone") else ""),
     goods_a: router.query("ga") else "",
@@ -63,7 +63,7 @@ task keep_address {
   await sleep(300ms)
   if @entry == (entry_in_address() else first_example) { return }
   zone = @entry.zone?.name else ""
-  Entry { a, b, c, weight, goods_a, goods_b, goods_c, padding, .. } = @entry
+  Entry { side_a: a, side_b: b, side_c: c, weight, goods_a, goods_b, goods_c, padding, .. } = @entry
   if @entry.has_goods() or padding != usual_padding {
     // The zone stays last, so that a link that's cut short can't be priced without its goods.
     router.replace(

@@ -128,8 +128,8 @@ test "the page shows the last parcel that's been in the form since it opened, or
     typed = form_values(tab)
     if not typed.has("") and not typed.has("0") { last_complete = typed }
     if last_complete is some([a, b, c, weight, zone]) {
-      last =
-        Entry { a, b, c, weight, zone: Zone.from_name(zone) }.parcel() else panic("it's complete")
+      last = Entry { side_a: a, side_b: b, side_c: c, weight, zone: Zone.from_name(zone) }.parcel()
+        else panic("it's complete")
       bill = Rates {}.bill(last) else panic("these parcels are all taken")
       expect tab.texts(css(".bill")) == [dollars(bill)]
       expect tab.attribute(css("#verdict svg[role=img]"), "aria-label")

@@ -5,36 +5,46 @@ import ./units { Inches, Padding, Pounds, Side, Weight, plain }
 
 part proofs/entry
 
+// The kinds of number that the form asks for. The example and the range are for its advice.
+pub table Quantity | unit: Str | example: Str | range: Str {
+  side             | "in"      | "12.25"      | "0.01 to 999"
+  weight           | "lb"      | "12.25"      | "0.01 to 999"
+  padding          | "in"      | "0.25"       | "0 to 12"
+}
+
 // The caption is for above the field, where a heading already says whose side it is.
-pub table Field | label: Str     | caption: Str | unit: Str {
-  side_a        | "Side A"       | "Side A"     | "in"
-  side_b        | "Side B"       | "Side B"     | "in"
-  side_c        | "Side C"       | "Side C"     | "in"
-  weight        | "Weight"       | "Weight"     | "lb"
-  goods_a       | "Goods side A" | "Side A"     | "in"
-  goods_b       | "Goods side B" | "Side B"     | "in"
-  goods_c       | "Goods side C" | "Side C"     | "in"
-  padding       | "Padding"      | "Padding"    | "in"
+pub table Field | label: Str     | caption: Str | quantity: Quantity {
+  side_a        | "Side A"       | "Side A"     | :side
+  side_b        | "Side B"       | "Side B"     | :side
+  side_c        | "Side C"       | "Side C"     | :side
+  weight        | "Weight"       | "Weight"     | :weight
+  goods_a       | "Goods side A" | "Side A"     | :side
+  goods_b       | "Goods side B" | "Side B"     | :side
+  goods_c       | "Goods side C" | "Side C"     | :side
+  padding       | "Padding"      | "Padding"    | :padding
 }
 
 pub const side_fields: List<Field> = [:side_a, :side_b, :side_c]
 pub const goods_fields: List<Field> = [:goods_a, :goods_b, :goods_c]
 
-pub table Problem      | advice: Str {
-  blank                | "is needed."
-  unreadable           | "has to be a number with up to two decimals, such as 12.25."
-  out_of_range         | "has to be from 0.01 to 999."
-  unreadable_padding   | "has to be a number with up to two decimals, such as 0.25."
-  padding_out_of_range | "has to be from 0 to 12."
+pub type Problem = blank | unreadable | out_of_range
+
+pub fn Field.advice(self, problem: Problem) -> Text {
+  match problem {
+    :blank => "{@label} is needed."
+    :unreadable =>
+      "{@label} has to be a number with up to two decimals, such as {@quantity.example}."
+    :out_of_range => "{@label} has to be from {@quantity.range}."
+  }
 }
 
 pub const usual_padding = "1"
 
 // The zone is none if the entry came from a link that had lost it.
 pub data Entry {
-  a: Text,
-  b: Text,
-  c: Text,
+  side_a: Text,
+  side_b: Text,
+  side_c: Text,
   weight: Text,
   zone: Zone? = :midway,
   goods_a: Text = "",
@@ -45,9 +55,9 @@ pub data Entry {
 
 pub fn Entry.get(self, field: Field) -> Text {
   match field {
-    :side_a => @a
-    :side_b => @b
-    :side_c => @c
+    :side_a => @side_a
+    :side_b => @side_b
+    :side_c => @side_c
     :weight => @weight
     :goods_a => @goods_a
     :goods_b => @goods_b
@@ -58,9 +68,9 @@ pub fn Entry.get(self, field: Field) -> Text {
 
 pub fn Entry.with_text(self, field: Field, text: Str) -> Entry {
   match field {
-    :side_a => Entry { ..self, a: text }
-    :side_b => Entry { ..self, b: text }
-    :side_c => Entry { ..self, c: text }
+    :side_a => Entry { ..self, side_a: text }
+    :side_b => Entry { ..self, side_b: text }
+    :side_c => Entry { ..self, side_c: text }
     :weight => Entry { ..self, weight: text }
     :goods_a => Entry { ..self, goods_a: text }
     :goods_b => Entry { ..self, goods_b: text }
@@ -74,7 +84,7 @@ pub fn Entry.parcel(self) -> Parcel? {
   claim (result is not none)
     == (Field.all.all(field => @problem(field) is none) and @zone is not none)
   claim if result is some(parcel) {
-    (read_side(@a), read_side(@b), read_side(@c)) is (some(a), some(b), some(c))
+    (read_side(@side_a), read_side(@side_b), read_side(@side_c)) is (some(a), some(b), some(c))
       and parcel.box.has_sides(a, b, c)
       and parcel.weight == read_weight(@weight)
       and parcel.zone == @zone
@@ -100,7 +110,7 @@ pub fn Entry.parcel(self) -> Parcel? {
   parcel
 }
 
-pub fn Entry.box(self) -> Carton? { read_sides(@a, @b, @c) }
+pub fn Entry.box(self) -> Carton? { read_sides(@side_a, @side_b, @side_c) }
 
 pub fn Entry.has_goods(self) -> Bool {
   not (@goods_a.is_blank() and @goods_b.is_blank() and @goods_c.is_blank())
@@ -108,8 +118,8 @@ pub fn Entry.has_goods(self) -> Bool {
 
 // Two swaps, one after another, give all six orders.
 pub proof fn typing_order_makes_no_difference(entry: Entry) {
-  claim Entry { ..entry, a: entry.b, b: entry.a }.parcel() == entry.parcel()
-  claim Entry { ..entry, b: entry.c, c: entry.b }.parcel() == entry.parcel()
+  claim Entry { ..entry, side_a: entry.side_b, side_b: entry.side_a }.parcel() == entry.parcel()
+  claim Entry { ..entry, side_b: entry.side_c, side_c: entry.side_b }.parcel() == entry.parcel()
   claim Entry { ..entry, goods_a: entry.goods_b, goods_b: entry.goods_a }.parcel() == entry.parcel()
   claim Entry { ..entry, goods_b: entry.goods_c, goods_c: entry.goods_b }.parcel() == entry.parcel()
 }
@@ -125,12 +135,7 @@ pub fn Entry.problem(self, field: Field) -> Problem? {
 
   if is_valid { return none }
   if text.is_blank() { return :blank }
-  match (field, Inches.read(respelled(text))) {
-    (:padding, none) => :unreadable_padding
-    (:padding, some(_)) => :padding_out_of_range
-    (_, none) => :unreadable
-    (_, some(_)) => :out_of_range
-  }
+  if Inches.read(respelled(text)) is none { :unreadable } else { :out_of_range }
 }
 
 // Makes the cut in whichever field that edge was typed in, and leaves the others as they are.
@@ -154,13 +159,14 @@ pub fn Entry.trimmed(self, edge: Edge, cut: Inches) -> Entry? {
 }
 
 pub fn Entry.with_box(self, box: Carton) -> Entry {
-  claim result == Entry { ..self, a: result.a, b: result.b, c: result.c }
+  claim result
+    == Entry { ..self, side_a: result.side_a, side_b: result.side_b, side_c: result.side_c }
   claim if @parcel() is some(parcel) { result.parcel() == Parcel { ..parcel, box } }
 
   proof side_reads_back(box.length)
   proof side_reads_back(box.width)
   proof side_reads_back(box.height)
-  Entry { ..self, a: plain(box.length), b: plain(box.width), c: plain(box.height) }
+  Entry { ..self, side_a: plain(box.length), side_b: plain(box.width), side_c: plain(box.height) }
 }
 
 fn read_sides(a: Str, b: Str, c: Str) -> Carton? {

@@ -1,6 +1,6 @@
 import ./helpers { holding, lamp }
 
-const typed = Entry { a: "8", b: "22.2", c: "14", weight: "4.2" }
+const typed = Entry { side_a: "8", side_b: "22.2", side_c: "14", weight: "4.2" }
 const packed = Entry { ..typed, goods_a: "5", goods_b: "20,2", goods_c: " 10.", padding: ".5" }
 
 expect typed.parcel() == lamp
@@ -41,33 +41,45 @@ test "a mistake in any field is named, and gives no parcel" {
   }
 }
 
+test "a side or the weight is advised of the same example and range" {
+  field = each(Field.all.filter(it => it is not :padding))
+  expect Problem.all.map(problem => field.advice(problem)) == [
+    "{field.label} is needed.",
+    "{field.label} has to be a number with up to two decimals, such as 12.25.",
+    "{field.label} has to be from 0.01 to 999.",
+  ]
+}
+
 test "the padding runs from 0 to 12, and isn't read while there are no goods" {
   expect read_padding("0") == 0 and read_padding("12") == 12
-  mistakes: List<(Text, Problem)> = [
-    ("", :blank), ("0.125", :unreadable_padding), ("-0.01", :padding_out_of_range),
-    ("12.01", :padding_out_of_range),
+  mistakes: List<(Text, Text)> = [
+    ("", "Padding is needed."),
+    ("0.125", "Padding has to be a number with up to two decimals, such as 0.25."),
+    ("-0.01", "Padding has to be from 0 to 12."),
+    ("12.01", "Padding has to be from 0 to 12."),
   ]
 
-  for (padding, problem) in mistakes {
-    expect Entry { ..packed, padding }.problem(:padding) == problem
+  for (padding, advice) in mistakes {
+    expect Entry { ..packed, padding }.problem(:padding).map(it => Field.padding.advice(it))
+      == advice
     expect Entry { ..packed, padding }.parcel() is none
     expect Entry { ..typed, padding, goods_b: " " }.parcel() == lamp
   }
 }
 
 test "a trim changes the field that holds that side" {
-  expect typed.trimmed(:length, 0.2) == Entry { ..typed, b: "22" }
-  expect typed.trimmed(:height, 0.04) == Entry { ..typed, a: "7.96" }
+  expect typed.trimmed(:length, 0.2) == Entry { ..typed, side_b: "22" }
+  expect typed.trimmed(:height, 0.04) == Entry { ..typed, side_a: "7.96" }
 }
 
 test "a trim changes only one of two equal sides" {
-  square = Entry { ..typed, a: "14" }
-  expect square.trimmed(:height, 1) == Entry { ..square, a: "13" }
+  square = Entry { ..typed, side_a: "14" }
+  expect square.trimmed(:height, 1) == Entry { ..square, side_a: "13" }
 }
 
 test "a side that's cut to be the shortest stays in its field, and the rest stay as they're spelled" {
-  spelled = Entry { a: "8.", b: "22,2", c: " 14", weight: "4.20" }
-  expect spelled.trimmed(:length, 21.7) == Entry { ..spelled, b: "0.5" }
+  spelled = Entry { side_a: "8.", side_b: "22,2", side_c: " 14", weight: "4.20" }
+  expect spelled.trimmed(:length, 21.7) == Entry { ..spelled, side_b: "0.5" }
 }
 
 test "a form that isn't finished can't be trimmed" (field: Field) {

@@ -65,7 +65,7 @@ view NumberField(field: Field) {
 
   <label>
     <span>
-      "{field.caption} " <span id="unit-{field.name}" class="muted">"({field.unit})"</span>
+      "{field.caption} " <span id="unit-{field.name}" class="muted">"({field.quantity.unit})"</span>
     </span>
     <input
       inputmode="decimal"
@@ -81,9 +81,7 @@ view NumberField(field: Field) {
 
 view Advice(field: Field) {
   if desk.entry.problem(field) is some(problem) {
-    <small id="advice-{field.name}" class="advice" role="alert">
-      "{field.label} {problem.advice}"
-    </small>
+    <small id="advice-{field.name}" class="advice" role="alert">{field.advice(problem)}</small>
   }
 }
 

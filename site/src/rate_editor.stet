@@ -94,14 +94,14 @@ view ZoneFields(edit draft: Draft<CardForm>) {
     <legend>"Prices by zone"</legend>
     for i, zone in Zone.all key zone {
       <div class="zone">
-        <Field>
+        <Labeled>
           "Zone {zone.number()} base ($)"
           <input inputmode="decimal" value={edit @draft.rows[i].rate.base}/>
-        </Field>
-        <Field>
+        </Labeled>
+        <Labeled>
           "Zone {zone.number()} per lb ($)"
           <input inputmode="decimal" value={edit @draft.rows[i].rate.per_pound}/>
-        </Field>
+        </Labeled>
       </div>
     }
   </fieldset>
@@ -110,9 +110,13 @@ view ZoneFields(edit draft: Draft<CardForm>) {
 view WeightFields(edit card: Draft<RateCard>) {
   <fieldset>
     <legend>"Weight and fuel"</legend>
-    <Field>"Cubic inches per pound" <input inputmode="decimal" value={edit @card.divisor}/></Field>
-    <Field>"Weight limit (lb)" <input inputmode="decimal" value={edit @card.max_weight}/></Field>
-    <Field>"Fuel surcharge (%)" <input inputmode="decimal" value={edit @card.fuel}/></Field>
+    <Labeled>
+      "Cubic inches per pound" <input inputmode="decimal" value={edit @card.divisor}/>
+    </Labeled>
+    <Labeled>
+      "Weight limit (lb)" <input inputmode="decimal" value={edit @card.max_weight}/>
+    </Labeled>
+    <Labeled>"Fuel surcharge (%)" <input inputmode="decimal" value={edit @card.fuel}/></Labeled>
   </fieldset>
 }
 
@@ -131,9 +135,9 @@ view SizeFields(edit card: Draft<RateCard>) {
 }
 
 view RuleFields(name: Str, edit rule: Draft<SizeRule>) {
-  <Field>"{name} fee ($)" <input inputmode="decimal" value={edit @rule.fee}/></Field>
-  <Field>"{name} fee over (in)" <input inputmode="decimal" value={edit @rule.fee_over}/></Field>
-  <Field>"{name} limit (in)" <input inputmode="decimal" value={edit @rule.limit}/></Field>
+  <Labeled>"{name} fee ($)" <input inputmode="decimal" value={edit @rule.fee}/></Labeled>
+  <Labeled>"{name} fee over (in)" <input inputmode="decimal" value={edit @rule.fee_over}/></Labeled>
+  <Labeled>"{name} limit (in)" <input inputmode="decimal" value={edit @rule.limit}/></Labeled>
 }
 
 view RoundingFields(edit card: Draft<RateCard>) {
@@ -161,6 +165,6 @@ view RoundingFields(edit card: Draft<RateCard>) {
 }
 
 // The form puts a field's message after its label, and the wrapper keeps both in one grid cell.
-view Field(children: view()) {
+view Labeled(children: view()) {
   <div><label>children()</label></div>
 }
