@@ -53,6 +53,19 @@ pub fn listed_trims(tab: BrowserTab) -> List<Text> {
   tab.texts(css(".listing tbody td")).chunks(5).map(row => row[..3].join(", "))
 }
 
+// Whatever speaks of a parcel's price, trim or shape. It's counted even if it's faded.
+const figures = ".bill, .standing, .headline, .own-trim, .staircase, [data-edge], #my-boxes td"
+
+pub fn has_figures(tab: BrowserTab) -> Bool {
+  tab.count(css(figures)) > 0 or tab.screen().contains("$")
+}
+
+pub fn form_values(tab: BrowserTab) -> List<Text> {
+  ["Side A", "Side B", "Side C", "Weight", "Destination"].map(field => tab.value(field))
+}
+
+pub const link_parts: List<Text> = ["a=25", "b=16", "c=14", "lb=32", "zone=remote"]
+
 // Generated values lean to the ends of their ranges, which gives slivers and boxes that nobody
 // takes. This draws evenly from the sizes that people send.
 pub fn ordinary_parcel(edit rng: Rng) -> Parcel {
