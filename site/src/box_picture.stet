@@ -9,7 +9,12 @@ import ./units { inches, plain }
 
 pub view BoxPicture(box: Carton, goods: Goods?, trim: Trim?) {
   live camera = Camera(box)
-  live held: Carton? = if goods is some(given) and given.fits_in(box) { given.size } else { none }
+  live held: Carton? = if goods is some(given) and given.fits_with_padding(box) {
+    given.size
+  } else {
+    none
+  }
+
   live contents = @held.map(size => ", holding goods of {size.text()}") else ""
 
   <svg

@@ -1,6 +1,6 @@
 // What's in the box, and which boxes have room for it.
 import ./parcel { Carton, Edge, Parcel }
-import ./units { Inches, Padding, Side }
+import ./units { Inches, Padding, Side, dimensions }
 
 // The padding is on each face, and includes the wall of the box.
 pub data Goods { size: Carton, padding: Padding }
@@ -18,8 +18,14 @@ pub fn Goods.snug_box(self) -> Carton? {
   Carton { length: try Side.of(@padded(:length)), width: @padded(:width), height: @padded(:height) }
 }
 
+// The snug box's sides are shown even when they're too long for a Carton, so this can't go through
+// `snug_box`.
+pub fn Goods.snug_box_text(self) -> Text {
+  dimensions(@padded(:length), @padded(:width), @padded(:height))
+}
+
 // If the goods go in at all, they go in with their longest side along the box's, and so on.
-pub fn Goods.fits_in(self, box: Carton) -> Bool {
+pub fn Goods.fits_with_padding(self, box: Carton) -> Bool {
   claim result == goes_in_some_way(self, box.length, box.width, box.height)
 
   @padded(:length) <= box.length and @padded(:width) <= box.width and @padded(:height) <= box.height
@@ -30,7 +36,7 @@ pub fn Goods.deepest_cut(self, box: Carton, edge: Edge) -> Inches {
   var deepest: Inches = 0
   for lies_along in Edge.all {
     cut = box.side(edge) - @padded(lies_along)
-    if cut > deepest and @fits_in(box.trimmed(edge, cut)) { deepest = cut }
+    if cut > deepest and @fits_with_padding(box.trimmed(edge, cut)) { deepest = cut }
   }
 
   deepest

@@ -14,14 +14,14 @@ test "there's no snug box with a side over 999 inches" {
 }
 
 test "an exact fit holds, and a hundredth less on any side doesn't" {
-  expect vase.fits_in(Carton(7, 22.2, 12))
-  expect not vase.fits_in(
+  expect vase.fits_with_padding(Carton(7, 22.2, 12))
+  expect not vase.fits_with_padding(
     each(Carton(6.99, 22.2, 12), Carton(7, 22.19, 12), Carton(7, 22.2, 11.99))
   )
 }
 
 test "goods are never slanted to fit" {
-  expect not Goods { size: Carton(11, 0.1, 0.1), padding: 0 }.fits_in(Carton(10, 10, 10))
+  expect not Goods { size: Carton(11, 0.1, 0.1), padding: 0 }.fits_with_padding(Carton(10, 10, 10))
 }
 
 test "the deepest cut may need the goods turned" {

@@ -66,9 +66,9 @@ pub view MyBoxes(parcel: Parcel) {
         }
       </p>
     </header>
-    if saved.are_all_boxes_unreadable {
+    if saved.are_boxes_unreadable {
       <p class="alert warning">"Your saved list of boxes couldn't be read."</p>
-    } else if saved.are_some_boxes_unreadable {
+    } else if saved.has_lost_boxes {
       <p class="alert warning">"Some of your saved boxes couldn't be read."</p>
     }
     if not saved.boxes.is_empty() { <Ranking parcel={parcel}/> }

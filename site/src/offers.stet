@@ -36,7 +36,7 @@ pub fn describe_cut(cut: Inches, side: Inches) -> Text {
 pub fn find_offers(rates: Rates, parcel: Parcel, step: CutStep) -> List<Offer> {
   claim never panics
   claim result.map(offer => offer.trim) == price_drops(rates.cards(), parcel, step)
-  claim every offer in result { is_true(offer, rates, parcel) }
+  claim every offer in result { delivers_what_it_says(offer, rates, parcel) }
   claim every offer in result { step.allows(offer.trim.cut) }
 
   drops = price_drops(rates.cards(), parcel, step)
@@ -50,7 +50,7 @@ pub fn find_offers(rates: Rates, parcel: Parcel, step: CutStep) -> List<Offer> {
 }
 
 // A seller who follows the offer's instruction gets all that it says.
-spec fn is_true(offer: Offer, rates: Rates, parcel: Parcel) -> Bool {
+spec fn delivers_what_it_says(offer: Offer, rates: Rates, parcel: Parcel) -> Bool {
   trim = offer.trim
   if offer.side != parcel.box.side(trim.edge) or not 0 < trim.cut < offer.side { return false }
   after = parcel.trimmed(trim.edge, trim.cut)
@@ -150,7 +150,7 @@ pub proof fn trying_an_offer_gets_its_price(
 fn offer_for(trim: Trim, rates: Rates, parcel: Parcel) -> Offer {
   proved require keeps_its_promise(trim, rates.cards(), parcel, :hundredth, rates.bill(parcel))
   claim result.trim == trim
-  claim is_true(result, rates, parcel)
+  claim delivers_what_it_says(result, rates, parcel)
 
   trimmed = parcel.trimmed(trim.edge, trim.cut)
   carrier = rates.cheapest(trimmed).first() else panic("a trim has a price")

@@ -2,7 +2,7 @@
 // that's worked out from it can depend on that order.
 import json { Json }
 import ./goods { Goods, has_room }
-import ./units { Inches, Side, Weight, plain }
+import ./units { Inches, Side, Weight, dimensions }
 
 pub table Zone | label: Str {
   local        | "Same city"
@@ -90,7 +90,7 @@ pub fn Parcel.trimmed(self, edge: Edge, cut: Inches) -> Parcel {
 pub fn Parcel.holds_goods(self) -> Bool {
   claim result == has_room(@box, self)
 
-  (@goods else return true).fits_in(@box)
+  (@goods else return true).fits_with_padding(@box)
 }
 
 // The most that can come off this side and still leave a box, which holds any goods.
@@ -103,4 +103,4 @@ pub fn Parcel.deepest_cut(self, edge: Edge) -> Inches {
   (@goods else return @box.side(edge) - 0.01).deepest_cut(@box, edge)
 }
 
-pub fn Carton.text(self) -> Text { "{plain(@length)} × {plain(@width)} × {plain(@height)} in" }
+pub fn Carton.text(self) -> Text { dimensions(@length, @width, @height) }

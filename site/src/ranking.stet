@@ -19,7 +19,10 @@ pub fn rank_boxes(rates: Rates, parcel: Parcel, boxes: [Carton]) -> List<Candida
     any listed in result { listed.box == box }
   }
 
-  claim every listed in result { boxes.has(listed.box) and is_true(listed, rates, parcel) }
+  claim every listed in result {
+    boxes.has(listed.box) and has_right_outcome(listed, rates, parcel)
+  }
+
   claim every later in 0..result.size {
     every earlier in 0..later { may_come_before(result[earlier], result[later]) }
   }
@@ -49,7 +52,8 @@ fn sort_key(listed: Candidate) -> (Int, Int, Int, Int, Int) {
   (group, cents, volume(listed.box), listed.box.length.units, listed.box.width.units)
 }
 
-spec fn is_true(listed: Candidate, rates: Rates, parcel: Parcel) -> Bool {
+// The box has its real bill and carriers, or the real reason that it has none.
+spec fn has_right_outcome(listed: Candidate, rates: Rates, parcel: Parcel) -> Bool {
   (after, holds) = (Parcel { ..parcel, box: listed.box }, has_room(listed.box, parcel))
   match listed.outcome {
     :priced(bill, carriers) =>

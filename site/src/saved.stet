@@ -19,8 +19,8 @@ pub fn set_card(carrier: Carrier, card: RateCard) {
 
 live boxes_slot = storage.slot("boxes", Shelf(), from_text: Shelf.read)
 pub live boxes = @boxes_slot.value.boxes
-pub live are_all_boxes_unreadable = @boxes_slot.is_unreadable
-pub live are_some_boxes_unreadable = @boxes_slot.value.has_gaps
+pub live are_boxes_unreadable = @boxes_slot.is_unreadable
+pub live has_lost_boxes = @boxes_slot.value.has_lost_boxes
 pub live has_saving_boxes_failed = @boxes_slot.has_failed
 
 pub fn keep_box(box: Carton) -> Keeping { @boxes_slot.change(shelf => shelf.keep(box)) }

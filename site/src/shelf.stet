@@ -7,8 +7,9 @@ pub const max_boxes = 20
 // A Carton has forgotten the order of its sides, so the same sides in any order are one box.
 pub type Shelf {
   pub readonly boxes: List<Carton>,
-  // Some saved box was left out when this was read. Any change that's saved ends that.
-  pub readonly has_gaps: Bool = false,
+  // Some saved box was left out when this was read, as damaged, a repeat or past the first 20. Any
+  // change that's saved ends that.
+  pub readonly has_lost_boxes: Bool = false,
 }
   claim @boxes.size <= 20
   // allow(slow-guard): there are 20 boxes at most.
@@ -16,8 +17,12 @@ pub type Shelf {
     every earlier in 0..later { @boxes[earlier] != @boxes[later] }
   }
 
-// Leaving out defaults keeps `has_gaps` out of what's saved.
-pub Shelf is Json { omits_defaults = true }
+// Leaving out defaults keeps `has_lost_boxes` out of what's saved. It keeps the name that saved/
+// has on record.
+pub Shelf is Json {
+  omits_defaults = true
+  has_lost_boxes as "has_gaps"
+}
 
 pub type Keeping = added | already_kept | full
 
@@ -38,7 +43,7 @@ pub fn Shelf.read(text: Str) -> Shelf? {
 }
 
 fn salvage(found: [Carton]) -> Shelf {
-  claim result.has_gaps
+  claim result.has_lost_boxes
   claim every box in result.boxes { found.has(box) }
 
   // A box is left out only if 20 others came before it.
@@ -49,29 +54,29 @@ fn salvage(found: [Carton]) -> Shelf {
 
   var shelf = Shelf()
   for box in found { _ = shelf.keep(box) }
-  Shelf { ..shelf, has_gaps: true }
+  Shelf { ..shelf, has_lost_boxes: true }
 }
 
 pub fn Shelf.keep(edit self, box: Carton) -> Keeping {
   claim (result is :already_kept) == old @boxes.has(box)
   claim (result is :full) == (old @boxes.size == 20 and not old @boxes.has(box))
   claim if result is :added { @boxes == old @boxes + [box] } else { @boxes == old @boxes }
-  claim if result is :full { identical(self, old self) } else { not @has_gaps }
+  claim if result is :full { identical(self, old self) } else { not @has_lost_boxes }
 
   is_new = not @boxes.has(box)
   if is_new and @boxes.size == max_boxes { return :full }
-  @has_gaps = false
+  @has_lost_boxes = false
   if not is_new { return :already_kept }
   @boxes.push(box)
   :added
 }
 
 pub fn Shelf.remove(edit self, box: Carton) {
-  claim not @has_gaps
+  claim not @has_lost_boxes
   claim every other: Carton {
     @boxes.has(other) == (other != box and old @boxes.has(other))
   }
 
-  @has_gaps = false
+  @has_lost_boxes = false
   @boxes.retain(kept => kept != box)
 }

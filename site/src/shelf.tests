@@ -70,10 +70,10 @@ test "a list is set aside only if no box in it can be read" {
   expect Shelf.read(cut_short)?.boxes == [Carton(5, 4, 3)]
 }
 
-test "a list is saved as it always was, once a change has ended its gaps" {
+test "a list is saved as it always was, once a change has ended its warning" {
   box = `{"length":5.00,"width":4.00,"height":3.00}`
   var shelf = Shelf.read(`{"boxes":[0,` + box + "]}") else panic("one box can be read")
-  expect shelf.has_gaps and shelf.keep(Carton(5, 4, 3)) is :already_kept
+  expect shelf.has_lost_boxes and shelf.keep(Carton(5, 4, 3)) is :already_kept
   expect json.encode(shelf) == `{"boxes":[` + box + "]}"
   shelf.remove(Carton(5, 4, 3))
   expect json.encode(shelf) == `{"boxes":[]}`

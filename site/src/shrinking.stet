@@ -8,12 +8,12 @@ import ./rates { is_lower, lowest_price }
 import ./stated_price { stated_cents }
 import ./units { Inches }
 
-spec fn fits_in(small: Carton, large: Carton) -> Bool {
+spec fn is_no_larger(small: Carton, large: Carton) -> Bool {
   small.length <= large.length and small.width <= large.width and small.height <= large.height
 }
 
 pub spec fn is_within(small: Parcel, large: Parcel) -> Bool {
-  fits_in(small.box, large.box) and small.weight <= large.weight and small.zone == large.zone
+  is_no_larger(small.box, large.box) and small.weight <= large.weight and small.zone == large.zone
 }
 
 pub proof fn smaller_never_costs_more(card: RateCard, small: Parcel, large: Parcel) {
@@ -54,12 +54,12 @@ pub proof fn smaller_never_raises_the_bill(cards: [RateCard], small: Parcel, lar
 }
 
 proof fn rounding_keeps_the_fit(small: Carton, large: Carton, step: SideStep) {
-  require fits_in(small, large)
-  claim fits_in(rounded_box(small, step), rounded_box(large, step))
+  require is_no_larger(small, large)
+  claim is_no_larger(rounded_box(small, step), rounded_box(large, step))
 }
 
 proof fn smaller_has_less_volume(small: Carton, large: Carton) {
-  require fits_in(small, large)
+  require is_no_larger(small, large)
   claim volume(small) <= volume(large)
 }
 

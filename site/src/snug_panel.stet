@@ -2,19 +2,18 @@
 import ./buttons { UseBoxButton }
 import ./carriers { titles }
 import ./goods { Goods }
-import ./parcel { Edge, Parcel }
+import ./parcel { Parcel }
 import ./saved
 import ./snug { price_snug }
-import ./units { Usd, dollars, plain }
+import ./units { Usd, dollars }
 
 pub view SnugPanel(parcel: Parcel, goods: Goods) {
-  sides = Edge.all.map(edge => plain(goods.padded(edge))).join(" × ")
   priced = price_snug(saved.rates, parcel)
 
   <div class="snug">
     <div>
       <h2 class="eyebrow">"The snug box"</h2>
-      <p class="snug-sides">"{sides} in"</p>
+      <p class="snug-sides">{goods.snug_box_text()}</p>
     </div>
     <p class="snug-price">
       if priced is some(snug) {

@@ -19,6 +19,10 @@ pub fn plain<D: Decimal>(number: D) -> Text {
 pub fn inches(size: Inches) -> Text { "{plain(size)} in" }
 pub fn pounds(weight: Pounds) -> Text { "{plain(weight)} lb" }
 
+pub fn dimensions(length: Inches, width: Inches, height: Inches) -> Text {
+  "{plain(length)} × {plain(width)} × {plain(height)} in"
+}
+
 pub fn dollars(amount: Usd) -> Text {
   sign = if amount < 0 { "−" } else { "" }
   cents = amount.units.abs()
