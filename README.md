@@ -84,72 +84,37 @@ Fill in **What's inside** to get only trims that leave room for your goods. Pres
 
 ## What's proved
 
-These hold for every parcel and every rate card that can be entered, at each of the four cutting steps. They're about the figures that are handed to the page. Showing those figures, and saving anything in the browser, aren't proved. The files are in site/src.
+These hold for every parcel and rate card that can be entered, at every step. Those numbers are checked against their ranges as they're typed or loaded, and the proofs start from there. They end at the figures that are handed to the page. The files are in site/src.
 
-### Prices
-
-- **The order of the sides never changes a price,** whether they're the box's or the goods' (entry.stet, parcel.stet).
-- **A complete form gives a parcel with the numbers that were read from it.** It's complete just when a zone is chosen and no field has a complaint. Goods that you've typed are never left out, and never change a box's price (entry.stet, pricing.stet).
-- **A carrier whose limits are exceeded is never named cheapest.** A carrier has a price just when the rounded parcel is within its limits, and rounding never lets a larger one through. A refusal names exactly the limits that were passed. Those named cheapest are exactly the ones with the lowest price (measuring.stet, rates.stet).
-- **Each quote equals its listed charges to the cent,** and its total follows the carrier's stated order of rounding. Each charge is what the card states, and only a line that comes to nothing is left out. The rounding line is between −1 and 5 cents, and is nothing for a carrier that rounds each charge. No price is negative (pricing.stet, against stated_price.stet).
-- **The billable weight** is the greater of the actual weight and the weight "By size", rounded up as the card says. "By size" is the rounded box's volume over the divisor, up to the hundredth of a pound (measuring.stet).
-- **A box that fits inside another never costs more** at the same weight and zone, and is never refused where the larger one is taken (shrinking.stet).
-
-### Trims
-
-These three cover both the trims that lower the bill and each carrier's own.
-
-- **No trim leaves too little room for your padded goods.** A box holds them just when one of the six ways to turn them fits, and a box that doesn't gets no trims (goods.stet, offers.stet).
-- **Every cut is a whole number of your steps.** Of the sides that can spare it, it's on the one where it saves most, or the longest of those that save the same (cut_step.stet, trimming.stet, offers.stet).
-- **The first trim is the smallest that helps,** among the cuts that your step and your goods allow. There's none only when no such cut helps (trimming.stet, offers.stet).
-
-The rest are about the bill, and leave out each carrier's own trim.
-
-- **A trim's price, saving and carrier are right** for the box that's left when the side that it names is cut (parcel.stet, offers.stet).
-- **Trying a trim gets the price that was promised,** and changes only that side's field (entry.stet, proofs/entry.stet, offers.stet).
-- **Your step never changes what a box costs.** Trims that leave the same box have the same price, saving and carrier at any step (offers.stet). That the page's other prices ignore the step is tested.
-- **The table has every cut that beats all the smaller ones,** as far as it reaches, among those that your step and your goods allow. Each row is deeper and cheaper than the one before. The search always ends, and never crashes (trimming.stet, offers.stet).
-- **The chart's line shows only bills that you can get.** At each whole number of your steps it has either nothing, or the bill for the best cut of that depth that leaves room for your goods. Where it falls to a dot, that's the dot's bill (chart_line.stet).
-- **When no trim helps, you're told to shrink the box just when that would work.** A finer step is advised if a cut in hundredths would help. Otherwise, shrinking several sides is advised if a smaller box that holds the goods would do better. A box that's already too small gets neither (no_trim.stet).
-- **A parcel that's too heavy is told the fewest parts that are light enough** for some carrier. It's warned that the box is too big just when no way of sharing the weight among that many parts gets them all taken in this box (no_trim.stet).
-
-### Boxes and rate cards
-
-- **The snug box holds your goods, and no box that holds them costs less.** Its bill, its carriers and its difference from today's bill are right. It's offered just when someone takes it, and it's cheaper or today's box is refused or too small (goods.stet, snug.stet).
-- **Every one of your boxes is listed,** with the right bill and carriers, or the right reason that it has none. Only those that hold the goods have a price, and they come first, in the order given above (ranking.stet).
-- **None of your boxes that holds the goods beats the one marked best.** One is marked just when there are goods, and some carrier takes one of your boxes that holds them (ranking.stet).
-- **Using a box gets the price that was shown for it,** and changes only the box's three fields (entry.stet, snug.stet, ranking.stet).
-- **The list has at most 20 boxes, and none twice.** A new box is refused just when there are 20 (shelf.stet).
-- **Keeping or removing a box, or changing a rate card, leaves the others alone** (shelf.stet, rates.stet). What's saved can still be lost: one damaged card sets the other cards aside, and two tabs that save at the same instant can lose a change.
-- **A box that's found in a damaged list is left out only if 20 others come before it,** and every box that's listed was found there (shelf.stet). Finding them in the saved text is only tested.
-- **Laying a card out for the editor loses nothing** (card_form.stet).
+- **The order of the sides never changes a price,** and neither do the goods. A form with no complaint gives a parcel with the numbers that were read from it (entry.stet, parcel.stet, pricing.stet).
+- **A carrier has a price just when the rounded parcel is within its limits.** A refusal names the limits that were passed, and those named cheapest are the ones with the lowest price (measuring.stet, rates.stet).
+- **Each quote equals its listed charges.** The billable weight, each charge and the rounding are what the card states, and no price is negative (measuring.stet, pricing.stet, stated_price.stet).
+- **A box that fits inside another never costs more,** and is never refused where the larger one is taken (shrinking.stet).
+- **The first trim is the smallest that your step and your goods allow,** and it's on the best side. There's none only when no such cut helps. That goes for each carrier's own trim too (trimming.stet, goods.stet, own_trim.stet).
+- **Each trim of the bill has the right price, saving and carrier,** whatever step found it. The table leaves out no better cut within its reach, and the search always ends (offers.stet, trimming.stet).
+- **Trying a trim or using a box gets its price,** and changes only the sides concerned (entry.stet, offers.stet, snug.stet, ranking.stet).
+- **The chart's line shows only bills that you can get,** at each whole number of your steps (chart_line.stet).
+- **When the bill has no trim, you're advised of a finer step or a smaller box only if that would work.** If you're advised of neither, no box that holds the goods does better, unless yours is already too small (no_trim.stet).
+- **A parcel that's too heavy is told the fewest parts that are light enough.** It's warned just when no such split would be taken in this box (splitting.stet).
+- **No box that holds your goods beats the snug box.** Its bill and saving are right, and it's offered just when the rules say (goods.stet, snug.stet).
+- **All of your boxes are listed, with the right bill or the right reason for none.** Those with a price come first and in order, and none beats the one marked best (ranking.stet).
+- **The list has at most 20 boxes, and none twice.** A box that's found in a damaged list is left out only if 20 others come before it (shelf.stet).
+- **Changing one box or rate card leaves the others alone,** and opening a card in the editor loses nothing (shelf.stet, rates.stet, card_form.stet).
 
 ## What's only tested
 
-- All that the page shows, including the receipts, rulers, box, goods, chart and wording, the snug box's printed sides, and the label that's printed for each charge. Page tests compare these with figures worked out by hand.
-- That the chart's line runs as far as it may, and is drawn where its figures say, to the nearest pixel.
-- That the page passes the current parcel, the step and the edited rates to the proved code, that each button tries its own trim or box, and that "Undo trims" goes back. A carrier's own trim comes from the proved search, but the page sets that up, names its side and says why there's none. The length and girth rulers judge their own margins.
-- Reading numbers as people type them, and writing out money. Only a side that a trim or "Use this box" has written is proved to read back.
-- The reason that's given for a trim, and which of the deeper trims is pointed out. Where no box would do better, whether the weight or the goods are given as the cause. That the goods are named when they rule out every helpful trim, which is found by running the proved search with them and without.
-- That the table reaches 3 inches past the smallest trim. At each step, the whole list of trims is compared with a search that tries every cut, on extreme boxes at the standard rates and on ordinary boxes at standard and edited ones, with and without goods.
-- The figures on the three standard cards, and that each step of rounding or cutting has the size that its label says.
-- Editing and saving rates, also in two tabs at once, and asking before an edit is dropped.
-- That damage to one saved box leaves the others readable, which is tried by overwriting stretches of its text.
-- Saving the boxes, also from two tabs, with a damaged list and with full storage, and the order of size among those with no price. Each change is made to the newest saved list, though a browser has no lock to order two saves that are milliseconds apart.
-- Keeping the step, also in two tabs and with damaged or full storage, and that it leaves the form, the address and "Undo trims" alone.
-- That the page only ever prices a parcel that has been in the form, which is tried on drawn links, edits and reloads.
-- The address, whole or cut short. It follows the form after a pause of 0.3 seconds.
-
-## What's checked as it runs
-
-A side, a weight, the padding and each number on a rate card are checked against their ranges when they're typed, or read from the address or from storage. A saved list of boxes is also checked for its size and for repeats. The proofs start from those checks.
+- All that the page shows and draws is tested against figures worked out by hand. So are its buttons, "Undo trims", the rate editor and the address.
+- Tests check that the page gives the proved code your parcel, step and rates, that no other price follows the step, and that it never prices a parcel that hasn't been in the form.
+- Reading numbers as people type them, writing out money, the three standard cards and the sizes of the steps are tested.
+- So are the reason that's given for a trim, which deeper trim is pointed out, when the goods are named for ruling out every trim, and whether you're told that you pay for actual weight.
+- How far the table and the chart's line reach is tested, as is the order of size among boxes with no price. The whole list of trims is compared with a slow search that tries every cut.
+- Saving is tested with two tabs, and with damaged or full storage. That includes finding the boxes in a damaged list.
 
 ## Stet's parts
 
 The page uses Stet's look, icons, dialog and data_table. It leaves out these:
 
-- data_table for the receipts, which are a few names and amounts above a total, with no columns to head, sort or page.
-- menus and combobox, since the zone and the step are a few plain words each, which suit the browser's own select.
-- tabs, since the carriers are meant to be compared side by side.
-- tooltips, since the explanations are the point of the page, and stay in sight.
-- toasts and extra/undo, since "Undo trims" goes back to one entry, and stays beside the old price for as long as it applies. What came of "Keep this box" stays beside that button in the same way.
+- The receipts don't use data_table, since they have no columns to head, sort or page.
+- The zone and the step don't use menus or combobox, since a few plain words suit the browser's own select.
+- There are no tabs, since the carriers are compared side by side, and no tooltips, since the explanations should stay in sight.
+- There are no toasts and no extra/undo, since "Undo trims" and what came of "Keep this box" stay in place for as long as they apply.
