@@ -90,7 +90,7 @@ These hold for every parcel and rate card that can be entered, at every step. Th
 - **A carrier has a price just when the rounded parcel is within its limits.** A refusal names the limits that were passed, and those named cheapest are the ones with the lowest price (measuring.stet, rates.stet).
 - **Each quote equals its listed charges.** The billable weight, each charge and the rounding are what the card states, and no price is negative (measuring.stet, pricing.stet, stated_price.stet).
 - **A box that fits inside another never costs more,** and is never refused where the larger one is taken (shrinking.stet).
-- **The first trim is the smallest that your step and your goods allow,** and it's on the best side. There's none only when no such cut helps. That goes for each carrier's own trim too (trimming.stet, goods.stet, own_trim.stet).
+- **The first trim is the smallest cut that helps,** among those that your step and your goods allow, and it's on the best side. There's none only when no such cut helps. That goes for each carrier's own trim too (trimming.stet, goods.stet, own_trim.stet).
 - **Each trim of the bill has the right price, saving and carrier,** whatever step found it. The table leaves out no better cut within its reach, and the search always ends (offers.stet, trimming.stet).
 - **Trying a trim or using a box gets its price,** and changes only the sides concerned (entry.stet, offers.stet, snug.stet, ranking.stet).
 - **The chart's line shows only bills that you can get,** at each whole number of your steps (chart_line.stet).
